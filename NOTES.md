@@ -1,0 +1,18 @@
+# Notes
+
+## Open questions about the spec
+- **When do words cost points?** The spec doesn't say whether a description that fails is paid for.
+  Here the crowd waves as you type, trying is free, and you pay for the description that finds your
+  friend.
+- **Is "mask" a word?** Everyone wears one, so it says nothing. It's unknown to the messenger, like
+  "a", and so "tall red mask beside a drummer" costs four words.
+
+## Rules that must always hold
+1. The people who wave are exactly those who fit my description.
+2. Every crowd has a description within the word budget that singles out my friend.
+3. Unknown words cost nothing, and don't change who waves.
+4. I win a crowd exactly when I send a description within the budget that fits my friend and nobody
+   else. More words never earn more points.
+5. In the later crowds, my friend can be identified only through the neighbors of neighbors.
+6. When the game tells me how brief a description can be, there's none briefer.
+7. I can see everything that a word can describe, with or without color.
