@@ -1,0 +1,24 @@
+fn heard(line: Str) -> Text { hear(line).map(word => Text(word.spelling())).join(" ") }
+
+test "the spec's example is four words" {
+  expect hear("tall red mask beside a drummer")
+    == [:trait(:height(:tall)), :trait(:mask(:red)), :link(:beside), :trait(:role(:drummer))]
+}
+
+test "every word is heard as itself" (word: Word) { expect hear(word.spelling()) == [word] }
+
+test "capitals and punctuation don't matter" {
+  expect heard("  TALL,Red-masked\t“piper”\u{a0}AND...gold!") == "tall red piper and gold"
+}
+
+test "a word inside a longer one isn't heard" {
+  expect heard("bored redé tallest stand re d") == ""
+}
+
+test "a repeated word is heard each time" { expect heard("red red") == "red red" }
+
+test "unknown words change nothing" (said: List<(Word, Text)>) {
+  // No word has a z in it.
+  line = said.map(((word, noise)) => "{word.spelling()} z{spellings(noise).join("z")} ").join("")
+  expect hear(line) == said.map(((word, _)) => word)
+}
