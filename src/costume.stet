@@ -23,3 +23,12 @@ pub fn Trait.spelling(self) -> Str {
     :role(role) => role.name
   }
 }
+
+pub fn Costume.has(self, wanted: Trait) -> Bool {
+  match wanted {
+    :height(height) => @height == height
+    :hat(hat) => @hat == hat
+    :mask(mask) => @mask == mask
+    :role(role) => @role == role
+  }
+}

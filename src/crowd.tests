@@ -1,0 +1,63 @@
+import ./helpers { crowd_of }
+
+const parade = crowd_of([
+  "tall red,   drummer,     red,         gold",
+  "green,      tall red,    horned,      gold drummer",
+  "tall piper, crowned red, red drummer, tall red",
+])
+
+// Returns a picture of the parade, with W for each reveler who waves.
+fn waves(line: Str) -> Text {
+  marks = wavers(parade, words.hear(line)).map(is_waving => Text(if is_waving { "W" } else { "." }))
+  marks.chunks(4).map(row => row.join("")).join(" ")
+}
+
+test "everyone fits an empty description" { expect waves("my friend") == "WWWW WWWW WWWW" }
+
+test "a reveler needs every trait" {
+  expect waves("red") == "W.W. .W.. .WWW"
+  expect waves("tall red") == "W... .W.. ...W"
+  expect waves("crowned") == ".... .... .W.."
+  expect waves("red gold") == ".... .... ...."
+}
+
+test "the spec's example" {
+  expect waves("tall red mask beside a drummer") == "W... .... ...W"
+}
+
+test "above and below are as on the screen" {
+  expect waves("above green") == "W... .... ...."
+  expect waves("below green") == ".... .... W..."
+}
+
+test "beside doesn't wrap around, or reach diagonally" {
+  expect waves("beside green") == ".... .W.. ...."
+}
+
+test "a link with nothing after it asks for any neighbor" {
+  expect waves("above") == "WWWW WWWW ...."
+  expect waves("below below") == ".... .... WWWW"
+  expect waves("below below below") == ".... .... ...."
+}
+
+test "a second link is about the neighbor, unless it follows and" {
+  expect waves("red beside drummer above red") == "W.W. .... ...."
+  expect waves("red beside drummer and above green") == "W... .... ...."
+  expect waves("red beside drummer above green") == ".... .... ...."
+}
+
+test "a chain of neighbors may lead back to where it began" {
+  expect waves("green beside red beside green") == ".... W... ...."
+}
+
+test "the friend is singled out only by waving alone" {
+  expect only_friend_waves(parade, 4, words.hear("green"))
+  expect not only_friend_waves(parade, 5, words.hear("green"))
+  expect not only_friend_waves(parade, 3, words.hear("gold"))
+  expect not only_friend_waves(parade, 3, words.hear("red gold"))
+}
+
+test "another word never makes anyone new wave" (said: List<Word>, next: Word) {
+  before = wavers(parade, said)
+  for at, is_waving in wavers(parade, said + [next]) { expect before[at] or not is_waving }
+}
