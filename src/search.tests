@@ -1,0 +1,68 @@
+import random
+import ./helpers { crowd_of }
+
+fn briefest_in(rows: [Str], friend: Size) -> Text {
+  said = briefest(crowd_of(rows), friend, 8) else return "(none)"
+  said.map(word => Text(word.spelling())).join(" ")
+}
+
+test "someone who's alone needs no words" { expect briefest_in(["red"], 0) == "" }
+
+test "a costume can be enough" {
+  expect briefest_in(["red, gold, gold"], 0) == "red"
+  expect briefest_in(["tall red, tall gold, gold, red, red, tall gold"], 0) == "red tall"
+}
+
+test "a lookalike takes a neighbor" {
+  expect briefest_in(["red, gold, gold, red, green"], 3) == "beside green"
+}
+
+test "mirror images can't be told apart" { expect briefest_in(["red, gold, red"], 0) == "(none)" }
+
+test "two neighbors are joined by and" {
+  rows = [
+    "red, red, gold, red, red, red, red",
+    "red, red, red, red, red, red, red",
+    "red, green, red, red, red, green, red",
+  ]
+  expect briefest_in(rows, 1) == "beside gold and above above green"
+}
+
+test "nothing longer than the limit is returned" {
+  everyone = crowd_of(["red, gold, gold, red, green"])
+  expect briefest(everyone, 3, 1) is none and briefest(everyone, 3, 2) is not none
+}
+
+// Tries every way to go on from `said`, and notes the fewest words at which each reveler waves
+// alone. Another word never makes anyone new wave, so it stops when at most one does.
+fn try_everything(everyone: [Reveler], said: [Word], max_words: Size, edit fewest: List<Size?>) {
+  waving = crowd.wavers(everyone, said)
+  count = waving.count(is_waving => is_waving)
+  if count == 1 and waving.find(true) is some(at) {
+    fewest[at] = min(fewest[at] else said.size, said.size)
+  }
+
+  if count <= 1 or said.size == max_words { return }
+  for word in words.vocabulary {
+    // The crowds below differ only in these traits, so any other fits everyone or no one.
+    if word is :trait(:height(_) | :mask(:red | :blue)) | :link(_) | :also {
+      try_everything(everyone, said + [word], max_words, edit fewest)
+    }
+  }
+}
+
+test "it's as brief as trying every description" {
+  var rng = random.new(each(0..6))
+  looks = ["red", "blue", "tall red", "red", "blue"]
+  rows =
+    List.filled_by(4, _ => List.filled_by(4, _ => Text(looks[rng.below(looks.size)])).join(","))
+  everyone = crowd_of(rows.map(row => row[..]))
+  var fewest: List<Size?> = everyone.map(_ => none)
+  try_everything(everyone, [], 6, edit fewest)
+
+  for friend, expected in fewest {
+    found = briefest(everyone, friend, 6)
+    expect found?.size == expected
+    if found is some(said) { expect crowd.only_friend_waves(everyone, friend, said) }
+  }
+}
