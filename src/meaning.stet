@@ -48,3 +48,22 @@ pub spec fn singles_out(everyone: [Reveler], friend: Int, said: [Word]) -> Bool 
   0 <= friend < everyone.size
     and every at, person in everyone { fits(everyone, person, said) == (at == friend) }
 }
+
+// How many neighbors away the words lead before the first "and".
+pub spec fn clause_reach(said: [Word]) -> Int {
+  claim result >= 0
+
+  first = said.first() else return 0
+  match first {
+    :trait(_) => clause_reach(said[1..])
+    :link(_) => 1 + clause_reach(said[1..])
+    :also => 0
+  }
+}
+
+// How many neighbors away any of the words lead. It's 2 for a neighbor's neighbor.
+pub spec fn reach(said: [Word]) -> Int {
+  claim result >= clause_reach(said)
+
+  if said.size == 0 { 0 } else { max(clause_reach(said), reach(said[1..])) }
+}

@@ -1,0 +1,122 @@
+// A double is someone who can't be told from the friend without looking at their neighbors, or at
+// their neighbors' neighbors. Doubles are what make a crowd hard.
+import ./crowd { Reveler }
+import ./meaning { clause_reach, fits, fits_clause, fits_later_clauses, reach, singles_out, stands }
+import ./words { Link, Word }
+
+// Whether `double` wears what `friend` does, and so on through `depth` rings of neighbors.
+pub spec fn is_double(everyone: [Reveler], friend: Reveler, double: Reveler, depth: Int) -> Bool {
+  friend.costume == double.costume
+    and (depth <= 0 or every link in Link.all {
+      every near in everyone {
+        not stands(friend, link, near) or any other in everyone {
+          stands(double, link, other) and is_double(everyone, near, other, depth - 1)
+        }
+      }
+    })
+}
+
+// Whether every description that singles out the friend leads at least this many neighbors away.
+pub spec fn takes_reach(everyone: [Reveler], friend: Int, needed: Int) -> Bool {
+  every said: List<Word> {
+    not singles_out(everyone, friend, said) or reach(said) >= needed
+  }
+}
+
+fn passes_for(everyone: [Reveler], friend: Reveler, double: Reveler, depth: Size) -> Bool {
+  claim result == is_double(everyone, friend, double, depth)
+
+  if friend.costume != double.costume { return false }
+  if depth == 0 { return true }
+  for link in Link.all {
+    for near in everyone {
+      if friend.is_placed(link, near) and not has_match(everyone, double, link, near, depth - 1) {
+        return false
+      }
+    }
+  }
+
+  true
+}
+
+// Whether `double` has a neighbor who passes for the friend's neighbor `near`.
+fn has_match(everyone: [Reveler], double: Reveler, link: Link, near: Reveler, depth: Size) -> Bool {
+  claim result == any other in everyone {
+    stands(double, link, other) and is_double(everyone, near, other, depth)
+  }
+
+  for other in everyone {
+    if double.is_placed(link, other) and passes_for(everyone, near, other, depth) { return true }
+  }
+
+  false
+}
+
+// Whether someone else passes for the friend through `depth` rings of neighbors.
+pub fn has_double(everyone: [Reveler], friend: Size, depth: Size) -> Bool {
+  require friend < everyone.size
+  claim if result { takes_reach(everyone, friend, depth + 1) }
+
+  for at, other in everyone {
+    if at != friend and passes_for(everyone, everyone[friend], other, depth) {
+      prove every said: List<Word> {
+        not singles_out(everyone, friend, said) or reach(said) > depth
+      } by {
+        double_fits(everyone, everyone[friend], other, depth, said)
+      }
+
+      return true
+    }
+  }
+
+  false
+}
+
+proof fn double_fits_clause(
+  everyone: [Reveler],
+  friend: Reveler,
+  double: Reveler,
+  depth: Int,
+  said: [Word],
+) {
+  claim if is_double(everyone, friend, double, depth)
+      and clause_reach(said) <= depth
+      and fits_clause(everyone, friend, said) {
+    fits_clause(everyone, double, said)
+  }
+
+  if said.size > 0 {
+    double_fits_clause(everyone, friend, double, depth, said[1..])
+    prove every near in everyone {
+      every other in everyone {
+        if is_double(everyone, near, other, depth - 1)
+            and clause_reach(said[1..]) < depth
+            and fits_clause(everyone, near, said[1..]) {
+          fits_clause(everyone, other, said[1..])
+        }
+      }
+    } by {
+      double_fits_clause(everyone, near, other, depth - 1, said[1..])
+    }
+  }
+}
+
+proof fn double_fits(
+  everyone: [Reveler],
+  friend: Reveler,
+  double: Reveler,
+  depth: Int,
+  said: [Word],
+) {
+  require is_double(everyone, friend, double, depth)
+  claim if reach(said) <= depth and fits_clause(everyone, friend, said) {
+    fits_clause(everyone, double, said)
+  }
+
+  claim if reach(said) <= depth and fits_later_clauses(everyone, friend, said) {
+    fits_later_clauses(everyone, double, said)
+  }
+
+  double_fits_clause(everyone, friend, double, depth, said)
+  if said.size > 0 { double_fits(everyone, friend, double, depth, said[1..]) }
+}
