@@ -32,3 +32,12 @@ pub fn Costume.has(self, wanted: Trait) -> Bool {
     :role(role) => @role == role
   }
 }
+
+pub fn Costume.put_on(edit self, worn: Trait) {
+  match worn {
+    :height(height) => @height = height
+    :hat(hat) => @hat = hat
+    :mask(mask) => @mask = mask
+    :role(role) => @role = role
+  }
+}

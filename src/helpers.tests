@@ -18,13 +18,8 @@ pub fn crowd_of(rows: [Str]) -> List<Reveler> {
 pub fn costume_of(looks: Str) -> Costume {
   var dressed = Costume { height: :short, hat: :plumed, mask: :blue, role: :juggler }
   for word in words.hear(looks) {
-    match word {
-      :trait(:height(height)) => dressed.height = height
-      :trait(:hat(hat)) => dressed.hat = hat
-      :trait(:mask(mask)) => dressed.mask = mask
-      :trait(:role(role)) => dressed.role = role
-      :link(_) | :also => panic("a costume has only traits")
-    }
+    :trait(worn) = word else panic("a costume has only traits")
+    dressed.put_on(worn)
   }
 
   dressed

@@ -1,0 +1,101 @@
+// The ten crowds of a carnival, and how each is made.
+import random { Rng }
+import ./costume { Costume, Hat, Height, Mask, Role }
+import ./crowd { Reveler }
+import ./doubles { has_double, takes_reach }
+import ./meaning { singles_out }
+import ./search
+import ./words { Word }
+
+// `costumes` is how many the crowd has to choose from. `reach` is how many neighbors away a
+// description has to lead, and `briefest` is the fewest words that will do.
+pub table Level | title: Str | rows: Size | columns: Size | costumes: Size | reach: Size
+    | briefest: Size | budget: Size {
+  quay     | "The Quay"            | 2 | 5 | 72 | 0 | 1 | 4
+  market   | "The Fish Market"     | 3 | 6 | 72 | 0 | 2 | 4
+  bridge   | "The Lantern Bridge"  | 4 | 8 | 72 | 0 | 3 | 5
+  arcade   | "The Arcade"          | 3 | 6 | 8  | 1 | 3 | 6
+  fountain | "The Fountain"        | 4 | 7 | 8  | 1 | 3 | 6
+  opera    | "The Opera Steps"     | 4 | 8 | 6  | 1 | 4 | 7
+  cloister | "The Cloister"        | 3 | 7 | 4  | 2 | 4 | 7
+  palace   | "The Palace Stairs"   | 4 | 8 | 4  | 2 | 5 | 8
+  mirrors  | "The Hall of Mirrors" | 4 | 8 | 3  | 2 | 5 | 8
+  midnight | "Midnight"            | 4 | 8 | 3  | 2 | 6 | 9
+}
+
+pub type Puzzle {
+  pub readonly level: Level,
+  pub readonly everyone: List<Reveler>,
+  pub readonly friend: Size,
+  pub readonly answer: List<Word>,
+}
+  // Some description within the budget singles out the friend.
+  claim singles_out(@everyone, @friend, @answer) and @answer.size <= @level.budget
+  // No description does that without leading as many neighbors away as the level says.
+  claim takes_reach(@everyone, @friend, @level.reach)
+
+// Most places in a crowd give a puzzle well within this many tries. The friend stays in one place
+// that long, or they'd nearly always be in a corner, where a double has the fewest neighbors to
+// match.
+const tries_in_one_place = 5000
+
+// Deals crowds until one is exactly as hard as the level asks.
+pub fn Puzzle.deal(level: Level, edit rng: Rng) -> Puzzle {
+  claim result.level == level
+
+  loop {
+    friend = rng.below(level.rows * level.columns)
+    for _ in 0..tries_in_one_place {
+      if Puzzle.of(level, random_crowd(level, edit rng), friend) is some(dealt) { return dealt }
+    }
+  }
+}
+
+// Returns none if this crowd is too easy or too hard for the level.
+pub fn Puzzle.of(level: Level, take everyone: List<Reveler>, friend: Size) -> Puzzle? {
+  require friend < everyone.size
+  claim if result is some(made) { made.level == level }
+
+  if level.reach > 0 and not has_double(everyone, friend, level.reach - 1) { return none }
+  if has_double(everyone, friend, level.reach) { return none }
+
+  answer = try search.briefest(everyone, friend, level.briefest)
+  if answer.size != level.briefest { return none }
+  if not crowd.only_friend_waves(everyone, friend, answer) { panic("the search's answer is wrong") }
+
+  Puzzle { level, everyone, friend, answer }
+}
+
+fn random_crowd(level: Level, edit rng: Rng) -> List<Reveler> {
+  costumes = wardrobe(level.costumes, edit rng)
+  var everyone = List<Reveler>()
+  for row in 0..level.rows {
+    for column in 0..level.columns {
+      everyone.push(Reveler { row, column, costume: pick(costumes, edit rng) })
+    }
+  }
+
+  everyone
+}
+
+// Each costume differs from an earlier one in just one trait, so a small wardrobe is a confusing
+// one.
+fn wardrobe(count: Size, edit rng: Rng) -> List<Costume> {
+  var costumes: List<Costume> = [
+    Costume {
+      height: pick(Height.all, edit rng),
+      hat: pick(Hat.all, edit rng),
+      mask: pick(Mask.all, edit rng),
+      role: pick(Role.all, edit rng),
+    },
+  ]
+  while costumes.size < count {
+    var altered = pick(costumes, edit rng)
+    altered.put_on(pick(costume.traits, edit rng))
+    _ = costumes.push_unique(altered)
+  }
+
+  costumes
+}
+
+fn pick<T: Copy>(choices: [T], edit rng: Rng) -> T { choices[rng.below(choices.size)] }

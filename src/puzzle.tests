@@ -1,0 +1,52 @@
+import ./helpers { crowd_of }
+
+fn dealt(level: Level, seed: Int) -> Puzzle {
+  var rng = random.new(seed)
+  Puzzle.deal(level, edit rng)
+}
+
+test "every level deals a full crowd that its answer solves" {
+  level = each(Level.all)
+  made = dealt(level, each(0..5))
+  expect made.everyone.size == level.rows * level.columns
+  expect Set.of(made.everyone.map(person => (person.row, person.column))).size == made.everyone.size
+  expect made.answer.size == level.briefest and level.briefest + 2 <= level.budget
+
+  waving = crowd.wavers(made.everyone, made.answer)
+  expect waving[made.friend] and waving.count(is_waving => is_waving) == 1
+}
+
+test "the last four crowds take the neighbors of neighbors" {
+  expect Level.all.map(level => level.reach) == [0, 0, 0, 1, 1, 1, 2, 2, 2, 2]
+}
+
+test "there, saying everything about the friend and their neighbors isn't enough" {
+  made = dealt(each(Level.all.last_items(4)), each(0..5))
+  friend = made.everyone[made.friend]
+  var said = all_traits(friend)
+  for link in words.Link.all {
+    for near in made.everyone.filter(other => friend.is_placed(link, other)) {
+      said += [Word.also, Word.link(link)] + all_traits(near)
+    }
+  }
+
+  waving = crowd.wavers(made.everyone, said)
+  expect waving[made.friend] and waving.count(is_waving => is_waving) > 1
+}
+
+fn all_traits(person: Reveler) -> List<Word> {
+  costume.traits.filter(worn => person.costume.has(worn)).map(worn => Word.trait(worn))
+}
+
+test "a crowd that's too easy or too hard is refused" {
+  everyone = crowd_of(["red, gold, tall gold, tall green, gold"])
+  expect Puzzle.of(:quay, everyone, 0) is not none
+  expect Puzzle.of(:market, everyone, 0) is none  // One word is enough.
+  expect Puzzle.of(:quay, everyone, 2) is none    // It takes two words.
+  expect Puzzle.of(:market, everyone, 1) is none  // There's a lookalike.
+}
+
+test "the seed decides the crowd" {
+  expect dealt(:opera, 1).everyone == dealt(:opera, 1).everyone
+  expect dealt(:opera, 1).everyone != dealt(:opera, 2).everyone
+}
