@@ -1,0 +1,15 @@
+// The game paints its own night sky, so it looks the same on a light terminal. Red, blue, green and
+// gold are kept for the masks, so that a color word can't seem to mean anything else.
+import extra/tui { Color, Style }
+
+pub const night = Color.numbered(233)
+pub const ink = Color.numbered(253)
+pub const faint = Color.numbered(245)
+pub const rose = Color.numbered(218)
+pub const lilac = Color.numbered(183)
+pub const sand = Color.numbered(180)
+
+pub const plain = Style { color: ink, background: night }
+pub const muted = Style { color: faint, background: night }
+pub const strong = Style { color: :numbered(231), background: night, bold: true }
+pub const accent = Style { color: rose, background: night, bold: true }
