@@ -1,0 +1,73 @@
+// Draws the crowd on its steps, and the vocabulary.
+import extra/tui { Color, Frame, Style }
+import ./crowd { max_columns, max_rows }
+import ./figure { Pose }
+import ./palette
+import ./round { Round }
+import ./words { Word }
+
+const spacing = figure.width + 1
+
+pub const crowd_width = max_columns * spacing + 1
+pub const crowd_height = max_rows * figure.height
+
+// Those who wave are lit up. The steps alternate in shade, to keep one row's feet apart from the
+// next row's hats.
+table backdrop(is_friend: Bool, is_waving: Bool, is_even_row: Bool) -> Color {
+  true  | true  | _     => :numbered(90)
+  true  | false | _     => :numbered(53)
+  false | true  | true  => :numbered(239)
+  false | true  | false => :numbered(238)
+  false | false | true  => :numbered(234)
+  false | false | false => palette.night
+}
+
+// `is_offbeat` changes as time passes, which makes the arms move.
+pub fn draw_crowd(edit frame: Frame, played: Round, is_offbeat: Bool) {
+  level = played.puzzle.level
+  has_room_for_gaps = frame.rows >= level.rows * (figure.height + 1) - 1
+  gap = if has_room_for_gaps { 1 } else { 0 }
+  left = (frame.columns - level.columns * spacing + 1) / 2
+  top = (frame.rows - level.rows * (figure.height + gap) + gap) / 2
+  for at, person in played.puzzle.everyone {
+    is_friend = at == played.puzzle.friend
+    is_waving = played.waving[at]
+    is_early = (person.row + person.column) % 2 == 0
+    pose: Pose = if not is_waving {
+      :still
+    } else if is_early == is_offbeat {
+      :arms_up
+    } else {
+      :arms_out
+    }
+
+    background = backdrop(is_friend, is_waving, person.row % 2 == 0)
+    frame.put_frame(
+      left + person.column * spacing,
+      top + person.row * (figure.height + gap),
+      figure.draw(person.costume, pose, is_friend, background),
+    )
+  }
+}
+
+table arrow(link: words.Link) -> Str {
+  :beside => "← →"
+  :above  => " ↑ "
+  :below  => " ↓ "
+}
+
+// Lists every word with its picture. Those in the description stand out.
+pub fn draw_vocabulary(edit frame: Frame, said: [Word]) {
+  top = (frame.rows - words.vocabulary.size) / 2
+  for at, word in words.vocabulary {
+    row = top + at
+    frame.put(0, row, "│", palette.muted)
+    match word {
+      :trait(worn) => figure.draw_trait(edit frame, 2, row, worn, palette.night)
+      :link(link) => frame.put(2, row, arrow(link), palette.muted)
+      :also => frame.put(2, row, " + ", palette.muted)
+    }
+
+    frame.put(6, row, word.spelling(), if said.has(word) { palette.accent } else { palette.plain })
+  }
+}

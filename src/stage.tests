@@ -1,0 +1,50 @@
+import random
+import ./puzzle { Level, Puzzle }
+
+// Returns the rows of a screen, as lists of cells.
+fn cells(frame: Frame) -> List<List<Char>> {
+  frame.text().lines().map(line => line.pad_end(frame.columns).char_list())
+}
+
+// Reads every figure off the screen from the top left, by finding its mask.
+fn figures_on(frame: Frame) -> List<List<List<Char>>> {
+  grid = cells(frame)
+  var found = List<(Int, Int)>()
+  for row, line in grid {
+    for column, cell in line {
+      if cell != '.' { continue }
+      is_tall = grid.get(row + 2)?.get(column - 1) == '/' and grid[row + 2][column + 1] == '\\'
+      found.push((if is_tall { row - 1 } else { row - 2 }, column - 3))
+    }
+  }
+
+  found.sorted().map(
+    ((top, left)) => grid[top..top + figure.height].map(
+      line => copy line[left..left + figure.width]
+    )
+  )
+}
+
+test "the screen shows everyone whole and in place, and just those who fit with their arms raised" {
+  var rng = random.new(7)
+  var played = Round.new(Puzzle.deal(each(Level.all), edit rng))
+  played.describe(each("", "tall", "beside red", "red gold"))
+  var frame = Frame.new((crowd_width, each(crowd_height, crowd_height + 4)))
+  draw_crowd(edit frame, played, each(false, true))
+
+  shown = figures_on(frame)
+  expect shown.size == played.puzzle.everyone.size
+  for at, person in played.puzzle.everyone {
+    poses: List<Pose> = if played.waving[at] { [:arms_out, :arms_up] } else { [:still] }
+    is_friend = at == played.puzzle.friend
+    expect poses.any(
+      pose => shown[at] == cells(figure.draw(person.costume, pose, is_friend, palette.night))
+    )
+  }
+}
+
+test "the whole vocabulary fits beside the crowd" (word: Word) {
+  var frame = Frame.new((80 - crowd_width, crowd_height))
+  draw_vocabulary(edit frame, [])
+  expect frame.text().lines().any(line => line.trim_end().ends_with(" {word.spelling()}"))
+}
