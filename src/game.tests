@@ -1,0 +1,29 @@
+import ./prose
+
+fn Game.answer(edit self, extra: Str) {
+  @current.describe("{prose.tell(@current.puzzle.answer)} {extra}")
+  @current.send()
+}
+
+test "every carnival can be played to a perfect score" (seed: u32) {
+  var game = Game.new(seed)
+  for level in Level.all {
+    if level != :quay { game.next_crowd() }
+    expect game.current.puzzle.level == level and not game.is_over()
+    game.answer("")
+  }
+
+  expect game.is_over() and game.score() == 1000 and perfect_score == 1000
+}
+
+test "each crowd is counted once, as soon as it ends" {
+  var game = Game.new(1)
+  game.answer("and")
+  expect game.score() == 80
+  game.next_crowd()
+  expect game.score() == 80
+  game.current.give_up()
+  game.next_crowd()
+  game.answer("")
+  expect game.outcomes() == [:found(2, 80), :gave_up, :found(3, 100)] and game.score() == 180
+}
