@@ -1,10 +1,13 @@
 // Draws the crowd on its steps, and the vocabulary.
-import extra/tui { Color, Frame, Style }
+import extra/tui { Color, Frame, Run, Style }
 import ./crowd { max_columns, max_rows }
 import ./figure { Pose }
 import ./palette
 import ./round { Round }
 import ./words { Word }
+
+// Every screen is laid out for a terminal of this many columns.
+pub const width = 80
 
 const spacing = figure.width + 1
 
@@ -70,4 +73,14 @@ pub fn draw_vocabulary(edit frame: Frame, said: [Word]) {
 
     frame.put(6, row, word.spelling(), if said.has(word) { palette.accent } else { palette.plain })
   }
+}
+
+// Returns a string of pennants that spans the screen.
+pub fn bunting() -> List<Run> {
+  tints = [palette.rose, palette.sand, palette.lilac]
+  List.filled_by(width, column => if column % 3 == 1 {
+    Run { text: "▼", style: Style { ..palette.plain, color: tints[column / 3 % tints.size] } }
+  } else {
+    Run { text: "‾", style: palette.muted }
+  })
 }

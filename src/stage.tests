@@ -44,7 +44,7 @@ test "the screen shows everyone whole and in place, and just those who fit with 
 }
 
 test "the whole vocabulary fits beside the crowd" (word: Word) {
-  var frame = Frame.new((80 - crowd_width, crowd_height))
+  var frame = Frame.new((width - crowd_width, crowd_height))
   draw_vocabulary(edit frame, [])
   expect frame.text().lines().any(line => line.trim_end().ends_with(" {word.spelling()}"))
 }

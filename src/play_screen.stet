@@ -1,0 +1,138 @@
+// The screen on which a crowd is played.
+import extra/term_ui as ui
+import extra/tui { Run }
+import ./app { App }
+import ./game { Game }
+import ./palette
+import ./prose
+import ./puzzle { Level }
+import ./round { Objection, Outcome, Round }
+import ./stage
+
+const wave_beat = 400ms
+
+pub fn show(edit state: App) {
+  if ui.every("wave", wave_beat) { state.is_offbeat = not state.is_offbeat }
+
+  heading(state.game)
+  ui.styled_text(stage.bunting())
+  ui.row(height: :fill, () => {
+    ui.canvas(width: :fixed(stage.crowd_width), (edit frame) => {
+      stage.draw_crowd(edit frame, state.game.current, state.is_offbeat)
+    })
+
+    ui.canvas((edit frame) => stage.draw_vocabulary(edit frame, state.game.current.said))
+  })
+
+  ui.label("─".repeat(stage.width), style: palette.muted)
+  ui.column(padding: (1, 0), () => {
+    match state.game.current.outcome {
+      none => describing(edit state)
+      some(outcome) => ended(edit state, outcome)
+    }
+  })
+}
+
+fn heading(carnival: Game) {
+  level = carnival.current.puzzle.level
+  ui.row(gap: 2, padding: (1, 0), () => {
+    ui.label(level.title, style: palette.accent)
+    ui.label("Crowd {Int(level) + 1} of {Level.all.size}", style: palette.muted)
+    ui.spacer()
+    ui.label("Score {carnival.score()}", style: palette.strong)
+  })
+}
+
+fn describing(edit state: App) {
+  ui.row(() => {
+    ui.label("Your friend is: ", style: palette.accent)
+    var line = copy state.game.current.line
+    is_sent =
+      ui.text_input("description", edit line, placeholder: example(state.game.current.puzzle.level))
+    state.describe(line)
+    if is_sent { state.send() }
+  })
+
+  played = state.game.current
+  ui.column(height: :fixed(2), () => {
+    if played.said.is_empty() {
+      ui.text(advice(played.puzzle.level), style: palette.muted)
+    } else {
+      ui.styled_text([
+        Run { text: "The messenger hears: ", style: palette.muted },
+        Run { text: prose.tell(played.said), style: palette.plain },
+      ])
+    }
+  })
+
+  match played.objection() {
+    none => ui.label(
+      "Only your friend is waving! Press Enter to send the messenger.",
+      style: palette.accent,
+    )
+    some(reason) if state.was_refused =>
+      ui.label("The messenger won't go. {explain(reason)}", style: palette.strong)
+    some(reason) => ui.label(explain(reason))
+  }
+
+  ui.row(() => { ui.label(tally(played), style: palette.muted) })
+}
+
+fn example(level: Level) -> Text {
+  match level.reach {
+    0 => "type something like: tall red mask"
+    1 => "type something like: tall red mask beside a drummer"
+    else => "type something like: red beside a drummer above a piper"
+  }
+}
+
+fn advice(level: Level) -> Text {
+  match level.reach {
+    0 => "Describe the reveler with the ♥ hearts, in the words on the right. Any other word is free, and ignored."
+    1 => "Someone else is dressed just like your friend. Say who your friend is beside, above or below."
+    else =>
+      "Your friend has a double, whose neighbors look the same too. Describe a neighbor's neighbor."
+  }
+}
+
+table explain(reason: Objection) -> Text {
+  :over_budget       => "That's more words than the budget allows."
+  :nobody_fits       => "Nobody is waving."
+  :friend_doesnt_fit => "Your friend isn't waving."
+  :others_fit(count) => "Your friend is waving, along with {count.with_noun("other", "others")}."
+}
+
+fn tally(played: Round) -> Text {
+  level = played.puzzle.level
+  used = played.said.size
+  counts = "Words {used} of {level.budget} · Briefest {level.briefest}"
+  if used > level.budget { return counts }
+  "{counts} · Points {round.purse(level)} - {used}×{round.word_price} = {played.points_on_offer()}"
+}
+
+fn ended(edit state: App, outcome: Outcome) {
+  played = state.game.current
+  answer = played.puzzle.answer
+  ui.column(height: :fixed(4), () => {
+    match outcome {
+      :found(word_count, points) => ui.label(
+        "Found in {word_count.with_noun("word", "words")}, for {points} points!",
+        style: palette.accent,
+      )
+      :gave_up =>
+        ui.label("The messenger goes home, and you earn no points.", style: palette.accent)
+    }
+
+    if outcome.points() == round.best_points {
+      ui.text("★ It can't be said any more briefly.")
+    } else {
+      ui.text("In {answer.size.with_noun("word", "words")}, your friend is: {prose.tell(answer)}.")
+    }
+  })
+
+  if not state.game.is_over() and ui.is_pressed(:enter, help: "next crowd") {
+    state.game.next_crowd()
+  }
+
+  ui.key_help()
+}
