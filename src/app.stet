@@ -1,8 +1,11 @@
 // The state of the interface, and what the player can do to it.
 import ./game { Game }
 
+pub type Screen = welcome | playing | menu
+
 pub data App {
   game: Game,
+  screen: Screen = :welcome,
   // The messenger has just refused the description, which hasn't been edited since.
   was_refused: Bool = false,
   // This flips as time passes, and moves the waving arms.
@@ -20,4 +23,9 @@ pub fn App.describe(edit self, line: Str) {
 pub fn App.send(edit self) {
   @game.current.send()
   @was_refused = @game.current.outcome is none
+}
+
+pub fn App.give_up(edit self) {
+  @game.current.give_up()
+  @screen = :playing
 }

@@ -9,11 +9,7 @@ import ./puzzle { Level }
 import ./round { Objection, Outcome, Round }
 import ./stage
 
-const wave_beat = 400ms
-
 pub fn show(edit state: App) {
-  if ui.every("wave", wave_beat) { state.is_offbeat = not state.is_offbeat }
-
   heading(state.game)
   ui.styled_text(stage.bunting())
   ui.row(height: :fill, () => {
@@ -31,6 +27,9 @@ pub fn show(edit state: App) {
       some(outcome) => ended(edit state, outcome)
     }
   })
+
+  offer = if state.game.current.outcome is none { "help or give up" } else { "help" }
+  if ui.is_pressed(:escape, help: offer) { state.screen = :menu }
 }
 
 fn heading(carnival: Game) {
@@ -75,7 +74,10 @@ fn describing(edit state: App) {
     some(reason) => ui.label(explain(reason))
   }
 
-  ui.row(() => { ui.label(tally(played), style: palette.muted) })
+  ui.row(() => {
+    ui.label(tally(played), style: palette.muted, width: :fill)
+    ui.key_help()
+  })
 }
 
 fn example(level: Level) -> Text {
@@ -107,7 +109,7 @@ fn tally(played: Round) -> Text {
   used = played.said.size
   counts = "Words {used} of {level.budget} · Briefest {level.briefest}"
   if used > level.budget { return counts }
-  "{counts} · Points {round.purse(level)} - {used}×{round.word_price} = {played.points_on_offer()}"
+  "{counts} · Purse {round.purse(level)} - {used}×{round.word_price} = {played.points_on_offer()}"
 }
 
 fn ended(edit state: App, outcome: Outcome) {

@@ -1,6 +1,6 @@
 // Draws the crowd on its steps, and the vocabulary.
 import extra/tui { Color, Frame, Run, Style }
-import ./crowd { max_columns, max_rows }
+import ./crowd { Reveler, max_columns, max_rows }
 import ./figure { Pose }
 import ./palette
 import ./round { Round }
@@ -9,7 +9,7 @@ import ./words { Word }
 // Every screen is laid out for a terminal of this many columns.
 pub const width = 80
 
-const spacing = figure.width + 1
+pub const spacing = figure.width + 1
 
 pub const crowd_width = max_columns * spacing + 1
 pub const crowd_height = max_rows * figure.height
@@ -33,24 +33,20 @@ pub fn draw_crowd(edit frame: Frame, played: Round, is_offbeat: Bool) {
   left = (frame.columns - level.columns * spacing + 1) / 2
   top = (frame.rows - level.rows * (figure.height + gap) + gap) / 2
   for at, person in played.puzzle.everyone {
-    is_friend = at == played.puzzle.friend
-    is_waving = played.waving[at]
-    is_early = (person.row + person.column) % 2 == 0
-    pose: Pose = if not is_waving {
-      :still
-    } else if is_early == is_offbeat {
-      :arms_up
-    } else {
-      :arms_out
-    }
-
-    background = backdrop(is_friend, is_waving, person.row % 2 == 0)
     frame.put_frame(
       left + person.column * spacing,
       top + person.row * (figure.height + gap),
-      figure.draw(person.costume, pose, is_friend, background),
+      draw_reveler(person, at == played.puzzle.friend, played.waving[at], is_offbeat),
     )
   }
+}
+
+pub fn draw_reveler(person: Reveler, is_friend: Bool, is_waving: Bool, is_offbeat: Bool) -> Frame {
+  // Neighbors wave out of step with each other.
+  is_early = (person.row + person.column) % 2 == 0
+  wave: Pose = if is_early == is_offbeat { :arms_up } else { :arms_out }
+  background = backdrop(is_friend, is_waving, person.row % 2 == 0)
+  figure.draw(person.costume, if is_waving { wave } else { :still }, is_friend, background)
 }
 
 table arrow(link: words.Link) -> Str {

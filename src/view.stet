@@ -1,10 +1,12 @@
 // Frames the screen that's showing.
 import extra/term_ui as ui
 import ./app { App }
+import ./help_screen
 import ./palette
 import ./play_screen
 import ./stage { width }
 
+const wave_beat = 400ms
 const min_height = 24
 
 // Any more would only move the crowd away from the line that's typed.
@@ -22,7 +24,17 @@ pub fn show(edit state: App) {
     height = min(rows, max_height)
     margin = ((columns - width) / 2, (rows - height) / 2)
     ui.column(height: :fill, padding: margin, style: palette.plain, () => {
-      ui.column(width: :fixed(width), height: :fixed(height), () => play_screen.show(edit state))
+      ui.column(width: :fixed(width), height: :fixed(height), () => show_screen(edit state))
     })
   })
+}
+
+fn show_screen(edit state: App) {
+  if ui.every("wave", wave_beat) { state.is_offbeat = not state.is_offbeat }
+
+  match state.screen {
+    :welcome => help_screen.welcome(edit state)
+    :playing => play_screen.show(edit state)
+    :menu => help_screen.menu(edit state)
+  }
 }

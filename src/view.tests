@@ -5,8 +5,14 @@ import ./puzzle { Level }
 type Player { state: App, session: ui.Session }
 
 // In this carnival's first crowd, the friend is the only blue mask, and one of six who are tall.
-fn Player.new(size: (Int, Int) = (80, 24)) -> Player {
-  Player { state: App.new(7), session: ui.Session.new(size) }
+fn Player.at_welcome() -> Player {
+  Player { state: App.new(7), session: ui.Session.new((80, 24)) }
+}
+
+fn Player.new() -> Player {
+  var player = Player.at_welcome()
+  _ = player.press("\r")
+  player
 }
 
 // Returns the text on the screen after these keys are typed.
@@ -42,7 +48,7 @@ test "the screen shows what was heard, and what it costs" {
   var player = Player()
   screen = player.press("the TALL quiet one in blue")
   expect screen.contains("The messenger hears: a tall blue mask")
-  expect screen.contains("Words 2 of 4 · Briefest 1 · Points 120 - 2×20 = 80")
+  expect screen.contains("Words 2 of 4 · Briefest 1 · Purse 120 - 2×20 = 80")
 }
 
 test "a description that's refused can be mended" {
@@ -87,4 +93,35 @@ test "a terminal that's too small says so, and keeps the description" {
   expect player.press("").contains("needs a terminal of 80 by 24")
   player.session.resize((200, 60))
   expect player.press(" blue").contains("Your friend is: tall blue")
+}
+
+test "the welcome explains the game, and no crowd can be given up there" {
+  var player = Player.at_welcome()
+  screen = player.press("g")
+  expect screen.contains("everyone who fits it waves") and not screen.contains("…")
+  expect player.press("\r").contains("Words 0 of 4")
+}
+
+test "the menu keeps the description" {
+  var player = Player()
+  expect player.press("tall\x1b").contains("give up this crowd")
+  expect player.press("\x1b").contains("Your friend is: tall")
+  expect player.press(" blue").contains("Your friend is: tall blue")
+}
+
+test "giving up shows the answer, with the friend waving alone" {
+  var player = Player()
+  _ = player.press("red\x1b")
+  screen = player.press("g")
+  expect screen.contains("your friend is: a blue mask.") and screen.contains("Score 0")
+  expect raised_arms(screen) == 1
+  expect not player.press("\x1b").contains("give up")
+}
+
+test "q and g are only letters in a description, and q quits from the menu" {
+  var player = Player()
+  expect player.press("qg").contains("Your friend is: qg") and not player.session.has_quit()
+  _ = player.press("\x1b")
+  _ = player.press("q")
+  expect player.session.has_quit()
 }

@@ -1,0 +1,86 @@
+// How to play. It's shown at the start, and as a menu when Esc is pressed.
+import extra/term_ui as ui
+import extra/tui { Frame }
+import ./app { App }
+import ./costume { Costume }
+import ./crowd { Reveler }
+import ./figure
+import ./palette
+import ./round { best_points, word_price }
+import ./stage
+
+const friend = Costume { height: :tall, hat: :plumed, mask: :red, role: :piper }
+
+const troupe = [
+  Costume { height: :short, hat: :crowned, mask: :green, role: :juggler },
+  Costume { height: :tall, hat: :horned, mask: :gold, role: :piper },
+  friend,
+  Costume { height: :short, hat: :horned, mask: :blue, role: :drummer },
+  Costume { height: :tall, hat: :crowned, mask: :green, role: :juggler },
+]
+
+const examples: List<(Text, Text)> = [
+  ("tall red mask", "your friend is tall, and has a red mask"),
+  ("red beside a drummer", "a drummer is just to their left or right"),
+  ("beside a drummer above a piper", "that drummer is just above a piper"),
+  ("beside a drummer and above a piper", "your friend is just above the piper"),
+  ("above someone", "your friend isn't in the bottom row"),
+]
+
+pub fn welcome(edit state: App) {
+  page(state.is_offbeat, () => {
+    if ui.is_pressed(:enter, help: "start") { state.screen = :playing }
+  })
+}
+
+pub fn menu(edit state: App) {
+  page(state.is_offbeat, () => {
+    if ui.is_pressed(:escape, help: "back to the crowd") or ui.is_pressed(:enter) {
+      state.screen = :playing
+    }
+
+    if state.game.current.outcome is none
+        and ui.is_pressed(:char('g'), help: "give up this crowd") {
+      state.give_up()
+    }
+  })
+}
+
+fn page(is_offbeat: Bool, keys: fn()) {
+  ui.label("D E S C R I B E   Y O U R   F R I E N D", style: palette.accent, align: :center)
+  ui.styled_text(stage.bunting())
+  ui.column(height: :fill, gap: 1, padding: (2, 0), () => {
+    ui.canvas(height: :fixed(figure.height), (edit frame) => draw_troupe(edit frame, is_offbeat))
+    ui.text(
+      "Your friend is somewhere in the carnival, marked ♥ for you alone, and a messenger needs a description. As you type, everyone who fits it waves. When only your friend is waving, press Enter."
+    )
+    ui.column(() => {
+      for (typed, meaning) in examples {
+        ui.row(() => {
+          ui.label(typed, style: palette.strong, width: :fixed(36))
+          ui.label(meaning, style: palette.muted)
+        })
+      }
+    })
+
+    ui.text(
+      "Each word takes {word_price} points from your purse, and you keep the rest. The briefest description leaves you {best_points}, and each crowd has a word budget. The messenger knows only the words that are listed next to the crowd. Any other word is free and ignored, even \"not\"."
+    )
+  })
+
+  ui.column(padding: (2, 0), () => {
+    keys()
+    if ui.is_pressed(:char('q'), help: "quit") { ui.quit() }
+    ui.key_help()
+  })
+}
+
+fn draw_troupe(edit frame: Frame, is_offbeat: Bool) {
+  left = (frame.columns - troupe.size * stage.spacing) / 2
+  for at, looks in troupe {
+    is_friend = looks == friend
+    person = Reveler { row: 1, column: at, costume: looks }
+    drawn = stage.draw_reveler(person, is_friend, is_waving: is_friend, is_offbeat: is_offbeat)
+    frame.put_frame(left + at * stage.spacing, 0, drawn)
+  }
+}
