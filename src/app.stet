@@ -1,7 +1,7 @@
 // The state of the interface, and what the player can do to it.
 import ./game { Game }
 
-pub type Screen = welcome | playing | menu
+pub type Screen = welcome | playing | menu | scores
 
 pub data App {
   game: Game,
@@ -27,5 +27,15 @@ pub fn App.send(edit self) {
 
 pub fn App.give_up(edit self) {
   @game.current.give_up()
+  @was_refused = false
   @screen = :playing
+}
+
+// Leaves a crowd that has ended.
+pub fn App.move_on(edit self) {
+  if @game.is_over() { @screen = :scores } else { @game.next_crowd() }
+}
+
+pub fn App.start_again(edit self, seed: u32) {
+  self = App { game: Game.new(seed), screen: :playing }
 }

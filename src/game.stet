@@ -7,6 +7,8 @@ pub const perfect_score = Level.all.size * round.best_points
 
 pub type Game { pub readonly seed: u32, pub readonly earlier: List<Outcome>, pub current: Round }
 
+pub fn random_seed() -> u32 { u32(Random.below(1 << 32)) }
+
 pub fn Game.new(seed: u32) -> Game {
   Game { seed, earlier: [], current: start_round(seed, Level.all[0]) }
 }

@@ -7,6 +7,7 @@ import screen_io { ScreenIo }
 import terminal
 import extra/term_ui as ui
 import ./app { App }
+import ./game
 import ./view
 
 // A game: pick your friend out of a masked crowd in as few words as you can.
@@ -37,7 +38,7 @@ fn run_on_screen(edit app: App) -> ui.Ending {
 
 fn main() -> u8 {
   options = cli.read<Options>("describe-your-friend") catch e { return cli.report(e) }
-  var app = App.new(options.seed else u32(Random.below(1 << 32)))
+  var app = App.new(options.seed else game.random_seed())
   ending = run_on_screen(edit app) catch e {
     return io.report(1, "describe-your-friend: can't use the terminal: {e}")
   }

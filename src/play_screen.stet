@@ -125,16 +125,14 @@ fn ended(edit state: App, outcome: Outcome) {
         ui.label("The messenger goes home, and you earn no points.", style: palette.accent)
     }
 
-    if outcome.points() == round.best_points {
+    if outcome.is_briefest() {
       ui.text("★ It can't be said any more briefly.")
     } else {
       ui.text("In {answer.size.with_noun("word", "words")}, your friend is: {prose.tell(answer)}.")
     }
   })
 
-  if not state.game.is_over() and ui.is_pressed(:enter, help: "next crowd") {
-    state.game.next_crowd()
-  }
-
+  next = if state.game.is_over() { "scores" } else { "next crowd" }
+  if ui.is_pressed(:enter, help: next) { state.move_on() }
   ui.key_help()
 }

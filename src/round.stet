@@ -19,6 +19,8 @@ pub fn Outcome.points(self) -> Int {
   }
 }
 
+pub fn Outcome.is_briefest(self) -> Bool { @points() == best_points }
+
 // Why the messenger won't take a description.
 pub type Objection = over_budget | nobody_fits | friend_doesnt_fit | others_fit(Size)
 

@@ -4,6 +4,7 @@ import ./app { App }
 import ./help_screen
 import ./palette
 import ./play_screen
+import ./score_screen
 import ./stage { width }
 
 const wave_beat = 400ms
@@ -36,5 +37,6 @@ fn show_screen(edit state: App) {
     :welcome => help_screen.welcome(edit state)
     :playing => play_screen.show(edit state)
     :menu => help_screen.menu(edit state)
+    :scores => score_screen.show(edit state)
   }
 }

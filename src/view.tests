@@ -1,6 +1,8 @@
 // A Session runs the view with no terminal.
+import ./crowd
 import ./prose
 import ./puzzle { Level }
+import ./words
 
 type Player { state: App, session: ui.Session }
 
@@ -22,7 +24,9 @@ fn Player.press(edit self, keys: Str) -> Text {
   frame.text()
 }
 
-fn Player.answer(edit self) -> Text { @press("{prose.tell(@state.game.current.puzzle.answer)}\r") }
+fn Player.answer(edit self) -> Text {
+  @press("\x15{prose.tell(@state.game.current.puzzle.answer)}\r")
+}
 
 fn raised_arms(screen: Str) -> Int { screen.count(")/") + screen.count(")|") }
 
@@ -83,7 +87,7 @@ test "every crowd fits on the smallest screen, and can be won" {
     _ = player.press("\r")
   }
 
-  expect player.press("").contains("Score 1000")
+  expect player.press("").contains("You scored 1000 of 1000")
 }
 
 test "a terminal that's too small says so, and keeps the description" {
@@ -124,4 +128,74 @@ test "q and g are only letters in a description, and q quits from the menu" {
   _ = player.press("\x1b")
   _ = player.press("q")
   expect player.session.has_quit()
+}
+
+fn Player.give_up(edit self) -> Text {
+  _ = @press("\x1b")
+  @press("g")
+}
+
+test "a refusal isn't carried into the next crowd" {
+  var player = Player()
+  _ = player.press("\r")
+  _ = player.give_up()
+  expect not player.press("\r").contains("won't go")
+}
+
+test "the scores list every crowd, and n starts a new carnival" {
+  var player = Player()
+  _ = player.press("tall blue\r\r")
+  _ = player.answer()
+  for _ in 2..Level.all.size {
+    _ = player.press("\r")
+    _ = player.give_up()
+  }
+
+  screen = player.press("\r").words().list().join(" ")
+  expect screen.contains("The Quay 2 1 80 The Fish Market 2 2 ★ 100 The Lantern Bridge gave up 3 0")
+  expect screen.contains("Midnight gave up 6 0 You scored 180 of 1000.")
+  expect screen.contains("--seed 7") and not screen.contains("…")
+
+  fresh = player.press("n")
+  expect fresh.contains("Crowd 1 of 10") and fresh.contains("Score 0")
+}
+
+type Move =
+  | say(words.Word)
+  | type_text(Text)
+  | erase
+  | enter
+  | escape
+  | give_up
+  | answer
+  | resize(u8, u8)
+
+test "whatever is pressed, the wavers on the screen are those who fit the line" (
+  moves: List<Move>,
+) {
+  var player = Player()
+  for move in moves.first_items(40) {
+    screen = match move {
+      :say(word) => player.press(" {word.spelling()} ")
+      :type_text(text) => player.press(text)
+      :erase => player.press("\x7f")
+      :enter => player.press("\r")
+      :escape => player.press("\x1b")
+      :give_up => player.give_up()
+      :answer => player.answer()
+      :resize(columns, rows) => {
+        player.session.resize((columns, rows))
+        player.press("")
+      }
+    }
+
+    played = player.state.game.current
+    if screen.contains("Your friend is: ") and played.outcome is none {
+      fitting = crowd.wavers(played.puzzle.everyone, words.hear(played.line))
+      (above_line, _) = screen.cut_text("Your friend is: ")
+      expect raised_arms(above_line) == fitting.count(fits => fits)
+    }
+
+    expect 0 <= player.state.game.score() <= 1000
+  }
 }
