@@ -1,4 +1,4 @@
-// describe-your-friend [--seed N]
+// describe-your-friend [CARNIVAL]
 //
 // Plays Describe Your Friend on the terminal until the player quits.
 import cli
@@ -15,7 +15,7 @@ data Options {
   seed: u32?,  // play the carnival that has this number, and not a random one
 }
 
-Options is cli.Cli { seed as "--seed N" }
+Options is cli.Cli { seed as "CARNIVAL" }
 
 // How long the program has to finish after a signal such as SIGTERM.
 const time_to_stop = 5s

@@ -21,7 +21,7 @@ pub fn show(edit state: App) {
     ui.label("You scored {score} of {perfect_score}.", style: palette.strong, align: :center)
     ui.label(farewell(score * 100 / perfect_score), style: palette.accent, align: :center)
     ui.label(
-      "To meet these crowds again, start with --seed {state.game.seed}",
+      "To meet these crowds again, ask for carnival {state.game.seed}.",
       style: palette.muted,
       align: :center,
     )

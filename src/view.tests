@@ -154,7 +154,7 @@ test "the scores list every crowd, and n starts a new carnival" {
   screen = player.press("\r").words().list().join(" ")
   expect screen.contains("The Quay 2 1 80 The Fish Market 2 2 ★ 100 The Lantern Bridge gave up 3 0")
   expect screen.contains("Midnight gave up 6 0 You scored 180 of 1000.")
-  expect screen.contains("--seed 7") and not screen.contains("…")
+  expect screen.contains("carnival 7.") and not screen.contains("…")
 
   fresh = player.press("n")
   expect fresh.contains("Crowd 1 of 10") and fresh.contains("Score 0")
