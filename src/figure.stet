@@ -30,15 +30,15 @@ table shape(worn: Trait) -> Str {
 }
 
 table tint(worn: Trait) -> Color {
-  :height(_)      => palette.faint
+  :height(_)      => palette.silver
   :hat(:crowned)  => palette.ink
-  :hat(:horned)   => palette.sand
+  :hat(:horned)   => palette.ice
   :hat(:plumed)   => palette.lilac
   :mask(:red)     => :numbered(203)
   :mask(:blue)    => :numbered(75)
   :mask(:green)   => :numbered(77)
   :mask(:gold)    => :numbered(220)
-  :role(:drummer) => palette.sand
+  :role(:drummer) => palette.ice
   :role(:juggler) => palette.lilac
   :role(:piper)   => palette.ink
 }
@@ -56,7 +56,7 @@ pub fn draw_trait(edit frame: Frame, column: Int, row: Int, worn: Trait, backgro
 
 pub fn draw(looks: Costume, pose: Pose, is_friend: Bool, background: Color) -> Frame {
   var frame = Frame.new((width, height))
-  limbs = Style { color: palette.faint, background }
+  limbs = Style { color: palette.silver, background }
   for row in 0..height { frame.put(0, row, " ".repeat(width), limbs) }
 
   // Everyone stands on the bottom row, where only the tall have room for legs.

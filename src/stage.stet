@@ -73,7 +73,7 @@ pub fn draw_vocabulary(edit frame: Frame, said: [Word]) {
 
 // Returns a string of pennants that spans the screen.
 pub fn bunting() -> List<Run> {
-  tints = [palette.rose, palette.sand, palette.lilac]
+  tints = [palette.rose, palette.ice, palette.lilac]
   List.filled_by(width, column => if column % 3 == 1 {
     Run { text: "▼", style: Style { ..palette.plain, color: tints[column / 3 % tints.size] } }
   } else {

@@ -48,3 +48,33 @@ test "the whole vocabulary fits beside the crowd" (word: Word) {
   draw_vocabulary(edit frame, [])
   expect frame.text().lines().any(line => line.trim_end().ends_with(" {word.spelling()}"))
 }
+
+// Returns a figure's runs as a terminal with only 16 colors shows them.
+fn in_16_colors(drawn: Frame) -> List<Run> {
+  var pane = tui.Pane.new(figure.width * figure.height, 1, 0)
+  for runs in drawn.runs() { _ = pane.push(tui.format_runs(runs, :ansi16)) }
+  pane.row(0).filter(run => not run.text.is_blank())
+}
+
+test "with 16 colors, no part of a figure vanishes or takes on another mask's color" (
+  person: Reveler,
+) {
+  // The bright red, green, yellow and blue are the masks'.
+  mask_colors: List<Color> = [
+    :red,
+    :green,
+    :yellow,
+    :blue,
+    :numbered(9),
+    :numbered(10),
+    :numbered(11),
+    :numbered(12),
+  ]
+  for is_friend in [false, true] {
+    for is_waving in [false, true] {
+      runs = in_16_colors(draw_reveler(person, is_friend, is_waving, false))
+      for run in runs { expect run.style.color != run.style.background }
+      expect runs.filter(run => mask_colors.has(run.style.color)).map(run => run.text) == ["(", ")"]
+    }
+  }
+}
