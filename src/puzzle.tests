@@ -50,3 +50,18 @@ test "the seed decides the crowd" {
   expect dealt(:opera, 1).everyone == dealt(:opera, 1).everyone
   expect dealt(:opera, 1).everyone != dealt(:opera, 2).everyone
 }
+
+// Tries every way to add up to `spare` words. Once the friend stops waving, no word brings them
+// back.
+fn can_finish(made: Puzzle, said: [Word], spare: Size) -> Bool {
+  waving = crowd.wavers(made.everyone, said)
+  if not waving[made.friend] { return false }
+  if waving.count(is_waving => is_waving) == 1 { return true }
+  spare > 0 and words.vocabulary.any(word => can_finish(made, said + [word], spare - 1))
+}
+
+test "no description of a dealt friend is briefer than the level says" {
+  made = dealt(each(Level.all), each(0..3))
+  expect not can_finish(made, [], made.level.briefest - 1)
+  expect can_finish(made, [], made.level.briefest)
+}
