@@ -16,3 +16,17 @@
 5. In the later crowds, my friend can be identified only through the neighbors of neighbors.
 6. When the game tells me how brief a description can be, there's none briefer.
 7. I can see everything that a word can describe, with or without color.
+
+## Other rules
+- Everyone fits an empty description, so the whole crowd is waving when it appears.
+- A neighbor is one place to the left, to the right, up or down. There are no diagonals, and rows
+  don't wrap around.
+- `beside`, `above` or `below` with nothing after it asks for any neighbor there.
+- A chain of neighbors may lead back to someone who was already mentioned, including the friend.
+- A word is a run of letters, in either case, and has to be spelled as it's listed. "Drummers" and
+  "crown" are unknown.
+- Every known word costs the same, including `and`, and a word that's repeated.
+- A description that's over budget still makes people wave, but can't be sent.
+- Each crowd shows how many words its briefest description has, and its budget is two or three more.
+- Giving up on a crowd earns nothing, and the carnival goes on. Nothing is saved between runs.
+- A terminal that's too small shows only a notice, and the game goes on when it's larger.
