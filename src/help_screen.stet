@@ -76,7 +76,7 @@ fn page(is_offbeat: Bool, keys: fn()) {
 }
 
 fn draw_troupe(edit frame: Frame, is_offbeat: Bool) {
-  left = (frame.columns - troupe.size * stage.spacing) / 2
+  left = stage.centered(troupe.size * stage.spacing, frame.columns)
   for at, looks in troupe {
     is_friend = looks == friend
     person = Reveler { row: 1, column: at, costume: looks }

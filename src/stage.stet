@@ -25,13 +25,17 @@ table backdrop(is_friend: Bool, is_waving: Bool, is_even_row: Bool) -> Color {
   false | false | false => palette.night
 }
 
+// Returns where to start something so that it's in the middle of `room`. Just after a resize, the
+// view runs once with its old margins, so there may be too little room. That pass isn't shown.
+pub fn centered(size: Int, room: Size) -> Size { max(room - size, 0) / 2 }
+
 // `is_offbeat` changes as time passes, which makes the arms move.
 pub fn draw_crowd(edit frame: Frame, played: Round, is_offbeat: Bool) {
   level = played.puzzle.level
   has_room_for_gaps = frame.rows >= level.rows * (figure.height + 1) - 1
   gap = if has_room_for_gaps { 1 } else { 0 }
-  left = (frame.columns - level.columns * spacing + 1) / 2
-  top = (frame.rows - level.rows * (figure.height + gap) + gap) / 2
+  left = centered(level.columns * spacing - 1, frame.columns)
+  top = centered(level.rows * (figure.height + gap) - gap, frame.rows)
   for at, person in played.puzzle.everyone {
     frame.put_frame(
       left + person.column * spacing,
@@ -57,7 +61,7 @@ table arrow(link: words.Link) -> Str {
 
 // Lists every word with its picture. Those in the description stand out.
 pub fn draw_vocabulary(edit frame: Frame, said: [Word]) {
-  top = (frame.rows - words.vocabulary.size) / 2
+  top = centered(words.vocabulary.size, frame.rows)
   for at, word in words.vocabulary {
     row = top + at
     frame.put(0, row, "│", palette.muted)

@@ -130,6 +130,15 @@ test "q and g are only letters in a description, and q quits from the menu" {
   expect player.session.has_quit()
 }
 
+test "shrinking a large terminal draws the same screen as starting small" {
+  var player = Player.at_welcome()
+  small = player.press(each("", "\r"))
+  player.session.resize(each((80, 39), (200, 24), (200, 60)))
+  _ = player.press("")
+  player.session.resize((80, 24))
+  expect player.press("") == small
+}
+
 fn Player.give_up(edit self) -> Text {
   _ = @press("\x1b")
   @press("g")
