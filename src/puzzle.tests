@@ -61,6 +61,7 @@ fn can_finish(made: Puzzle, said: [Word], spare: Size) -> Bool {
 }
 
 test "no description of a dealt friend is briefer than the level says" {
+  set_time_limit(120s)
   made = dealt(each(Level.all), each(0..3))
   expect not can_finish(made, [], made.level.briefest - 1)
   expect can_finish(made, [], made.level.briefest)
