@@ -6,6 +6,9 @@
   friend.
 - **Is "mask" a word?** Everyone wears one, so it says nothing. It's unknown to the messenger, like
   "a", and so "tall red mask beside a drummer" costs four words.
+- **Should following a crowd's advice be enough for 100 points?** Here it's enough to win within the
+  budget. The briefest description often leads farther than the advice does, as in over half of the
+  last crowds. Dealing those again would change nearly every numbered carnival.
 
 ## Rules that must always hold
 1. The people who wave are exactly those who fit my description.
@@ -16,6 +19,8 @@
 5. In the later crowds, my friend can be identified only through the neighbors of neighbors.
 6. When the game tells me how brief a description can be, there's none briefer.
 7. I can see everything that a word can describe, with or without color.
+8. I can win every crowd within the budget by following its advice: with looks alone in the first
+   three, with neighbors in the next three, and with the neighbors of neighbors in the last four.
 
 ## Other rules
 - Everyone fits an empty description, so the whole crowd is waving when it appears.

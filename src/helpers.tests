@@ -1,6 +1,6 @@
 import ./costume { Costume }
 import ./crowd { Reveler }
-import ./words
+import ./words { Word }
 
 // Builds a crowd from rows such as "red piper, , gold". Anything that isn't said is as in a short,
 // plumed, blue juggler.
@@ -23,4 +23,10 @@ pub fn costume_of(looks: Str) -> Costume {
   }
 
   dressed
+}
+
+// How many neighbors away the words lead, which is the most links in any one clause.
+pub fn reach_of(said: [Word]) -> Int {
+  clauses = said.split_where(word => word is :also)
+  clauses.map(clause => clause.count(word => word is :link(_))).max() else 0
 }

@@ -59,9 +59,14 @@ pub fn Puzzle.of(level: Level, take everyone: List<Reveler>, friend: Size) -> Pu
   if level.reach > 0 and not has_double(everyone, friend, level.reach - 1) { return none }
   if has_double(everyone, friend, level.reach) { return none }
 
-  answer = try search.briefest(everyone, friend, level.briefest)
+  // The briefest description may lead as far as it likes, which is at most a neighbor for each
+  // word.
+  answer = try search.briefest(everyone, friend, level.briefest, max_reach: level.briefest)
   if answer.size != level.briefest { return none }
   if not crowd.only_friend_waves(everyone, friend, answer) { panic("the search's answer is wrong") }
+
+  // The level's advice has to be good too, though following it may take more words.
+  if search.briefest(everyone, friend, level.budget, level.reach) is none { return none }
 
   Puzzle { level, everyone, friend, answer }
 }

@@ -1,4 +1,4 @@
-import ./helpers { crowd_of }
+import ./helpers { crowd_of, reach_of }
 
 fn dealt(level: Level, seed: Int) -> Puzzle {
   var rng = random.new(seed)
@@ -65,4 +65,22 @@ test "no description of a dealt friend is briefer than the level says" {
   made = dealt(each(Level.all), each(0..3))
   expect not can_finish(made, [], made.level.briefest - 1)
   expect can_finish(made, [], made.level.briefest)
+}
+
+// Whether a description that leads just as far as the level advises wins within the budget.
+fn advice_wins(made: Puzzle) -> Bool {
+  level = made.level
+  said = search.briefest(made.everyone, made.friend, level.budget, level.reach) else return false
+  crowd.only_friend_waves(made.everyone, made.friend, said)
+    and said.size <= level.budget
+    and reach_of(said) == level.reach
+}
+
+test "every crowd can be won by following its advice" (level: Level, seed: u32) {
+  expect advice_wins(dealt(level, seed))
+}
+
+test "the ninth crowd of these carnivals once took a third neighbor" {
+  var rng = random.stream(each(22, 23, 26, 43), Int(Level.mirrors))
+  expect advice_wins(Puzzle.deal(:mirrors, edit rng))
 }

@@ -1,7 +1,8 @@
 // Finds the briefest description of a reveler.
 //
 // The search is breadth first, over the groups of revelers that words can pick out. Of two
-// descriptions that pick out the same group, only the first that's found is made longer.
+// descriptions that pick out the same group, only the first that's found is made longer, unless
+// the second leads fewer neighbors away.
 import ./costume { Trait, traits }
 import ./crowd { Reveler, max_columns, max_rows }
 import ./words { Link, Word }
@@ -9,19 +10,28 @@ import ./words { Link, Word }
 // A set of revelers, with a bit for each position in the crowd's list.
 type Group = u64
 
-type Phrase { said: List<Word>, group: Group }
+// `reach` is how many neighbors away the words lead.
+type Phrase { said: List<Word>, group: Group, reach: Size }
 
-// Phrases that all pick out different groups, listed by how many words they have.
-type Phrasebook { by_length: List<List<Phrase>>, seen: Set<Group> }
+// Phrases listed by how many words they have, and the least reach of any that picks out each group.
+type Phrasebook { by_length: List<List<Phrase>>, least_reach: Map<Group, Size> }
 
 fn Phrasebook.new(everyone: Group) -> Phrasebook {
-  Phrasebook { by_length: [[Phrase { said: [], group: everyone }]], seen: Set.of([everyone]) }
+  var book = Phrasebook { by_length: [], least_reach: Map() }
+  book.add_length([Phrase { said: [], group: everyone, reach: 0 }])
+  book
 }
 
 // Adds the phrases that are one word longer than any so far.
 fn Phrasebook.add_length(edit self, take phrases: List<Phrase>) {
-  phrases.retain(phrase => @seen.add(phrase.group))
-  @by_length.push(phrases)
+  var kept = List<Phrase>()
+  for phrase in take phrases {
+    if @least_reach.get(phrase.group) is some(least) and least <= phrase.reach { continue }
+    @least_reach[phrase.group] = phrase.reach
+    kept.push(phrase)
+  }
+
+  @by_length.push(kept)
 }
 
 // What each word means in one crowd. A link has a group for each reveler, which is those who stand
@@ -41,19 +51,24 @@ fn Lexicon.new(everyone: [Reveler]) -> Lexicon {
 }
 
 // Returns the clauses that put one more word in front of `rest`.
-fn Lexicon.extensions(self, rest: Phrase) -> List<Phrase> {
+fn Lexicon.extensions(self, rest: Phrase, max_reach: Size) -> List<Phrase> {
   var longer = List<Phrase>()
   for (worn, wearers) in @wearers {
-    longer.push(Phrase { said: [Word.trait(worn)] + rest.said, group: wearers & rest.group })
+    longer.push(Phrase {
+      said: [Word.trait(worn)] + rest.said,
+      group: wearers & rest.group,
+      reach: rest.reach,
+    })
   }
 
+  if rest.reach >= max_reach { return longer }
   for (link, neighbors) in @neighbors {
     var group: Group = 0
     for at, placed in neighbors {
       if is_in(rest.group, at) { group |= placed }
     }
 
-    longer.push(Phrase { said: [Word.link(link)] + rest.said, group })
+    longer.push(Phrase { said: [Word.link(link)] + rest.said, group, reach: rest.reach + 1 })
   }
 
   longer
@@ -88,6 +103,7 @@ fn join_clauses(
         found.push(Phrase {
           said: first.said + [Word.also] + last.said,
           group: first.group & last.group,
+          reach: max(first.reach, last.reach),
         })
       }
     }
@@ -97,8 +113,14 @@ fn join_clauses(
   found + clauses.by_length[length].filter(clause => is_in(clause.group, friend))
 }
 
-// Returns none if it takes more than `max_words` to single the friend out, or can't be done.
-pub fn briefest(everyone: [Reveler], friend: Size, max_words: Size) -> List<Word>? {
+// Returns none if the friend can't be singled out in `max_words` that lead no more than `max_reach`
+// neighbors away.
+pub fn briefest(
+  everyone: [Reveler],
+  friend: Size,
+  max_words: Size,
+  max_reach: Size,
+) -> List<Word>? {
   require friend < everyone.size <= max_rows * max_columns
 
   lexicon = Lexicon.new(everyone)
@@ -106,7 +128,9 @@ pub fn briefest(everyone: [Reveler], friend: Size, max_words: Size) -> List<Word
   var clauses = Phrasebook.new(whole_crowd), descriptions = Phrasebook.new(whole_crowd)
   for length in 0..=max_words {
     if length > 0 {
-      clauses.add_length(clauses.by_length[length - 1].flat_map(rest => lexicon.extensions(rest)))
+      clauses.add_length(
+        clauses.by_length[length - 1].flat_map(rest => lexicon.extensions(rest, max_reach))
+      )
       descriptions.add_length(join_clauses(descriptions, clauses, friend, length))
     }
 

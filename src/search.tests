@@ -1,8 +1,8 @@
 import random
-import ./helpers { crowd_of }
+import ./helpers { crowd_of, reach_of }
 
-fn briefest_in(rows: [Str], friend: Size) -> Text {
-  said = briefest(crowd_of(rows), friend, 8) else return "(none)"
+fn briefest_in(rows: [Str], friend: Size, max_reach: Size = 8) -> Text {
+  said = briefest(crowd_of(rows), friend, 8, max_reach) else return "(none)"
   said.map(word => Text(word.spelling())).join(" ")
 }
 
@@ -30,12 +30,26 @@ test "two neighbors are joined by and" {
 
 test "nothing longer than the limit is returned" {
   everyone = crowd_of(["red, gold, gold, red, green"])
-  expect briefest(everyone, 3, 1) is none and briefest(everyone, 3, 2) is not none
+  expect briefest(everyone, 3, 1, 1) is none and briefest(everyone, 3, 2, 1) is not none
+}
+
+test "nothing that leads farther than the limit is returned" {
+  rows = ["red, red, gold, red, green"]
+  expect briefest_in(rows, 2, max_reach: 0) == "gold"
+  expect briefest_in(rows, 0, max_reach: 2) == "red beside beside gold"
+  expect briefest_in(rows, 0, max_reach: 1) == "(none)"
 }
 
 // Tries every way to go on from `said`, and notes the fewest words at which each reveler waves
 // alone. Another word never makes anyone new wave, so it stops when at most one does.
-fn try_everything(everyone: [Reveler], said: [Word], max_words: Size, edit fewest: List<Size?>) {
+fn try_everything(
+  everyone: [Reveler],
+  said: [Word],
+  max_words: Size,
+  max_reach: Size,
+  edit fewest: List<Size?>,
+) {
+  if reach_of(said) > max_reach { return }
   waving = crowd.wavers(everyone, said)
   count = waving.count(is_waving => is_waving)
   if count == 1 and waving.find(true) is some(at) {
@@ -46,7 +60,7 @@ fn try_everything(everyone: [Reveler], said: [Word], max_words: Size, edit fewes
   for word in words.vocabulary {
     // The crowds below differ only in these traits, so any other fits everyone or no one.
     if word is :trait(:height(_) | :mask(:red | :blue)) | :link(_) | :also {
-      try_everything(everyone, said + [word], max_words, edit fewest)
+      try_everything(everyone, said + [word], max_words, max_reach, edit fewest)
     }
   }
 }
@@ -58,11 +72,14 @@ test "it's as brief as trying every description" {
     List.filled_by(4, _ => List.filled_by(4, _ => Text(looks[rng.below(looks.size)])).join(","))
   everyone = crowd_of(rows.map(row => row[..]))
   var fewest: List<Size?> = everyone.map(_ => none)
-  try_everything(everyone, [], 6, edit fewest)
+  max_reach = each(0, 1, 2, 6)
+  try_everything(everyone, [], 6, max_reach, edit fewest)
 
   for friend, expected in fewest {
-    found = briefest(everyone, friend, 6)
+    found = briefest(everyone, friend, 6, max_reach)
     expect found?.size == expected
-    if found is some(said) { expect crowd.only_friend_waves(everyone, friend, said) }
+    if found is some(said) {
+      expect crowd.only_friend_waves(everyone, friend, said) and reach_of(said) <= max_reach
+    }
   }
 }
