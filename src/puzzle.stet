@@ -63,7 +63,6 @@ pub fn Puzzle.of(level: Level, take everyone: List<Reveler>, friend: Size) -> Pu
   // word.
   answer = try search.briefest(everyone, friend, level.briefest, max_reach: level.briefest)
   if answer.size != level.briefest { return none }
-  if not crowd.only_friend_waves(everyone, friend, answer) { panic("the search's answer is wrong") }
 
   // The level's advice has to be good too, though following it may take more words.
   if search.briefest(everyone, friend, level.budget, level.reach) is none { return none }

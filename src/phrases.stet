@@ -1,0 +1,151 @@
+// Builds longer descriptions from shorter ones, keeping track of who fits each.
+import ./costume { Trait, traits }
+import ./crowd { Reveler }
+import ./groups {
+  Group, group_of, group_where, in_both, in_either, is_in, max_group_size, same_members,
+}
+import ./meaning { clause_reach, fits, fits_clause, fits_later_clauses, reach, stands }
+import ./words { Link, Word }
+
+part proofs/phrases
+
+// `group` is those who fit the words, and `reach` is how many neighbors away the words lead.
+pub data Phrase { said: List<Word>, group: Group, reach: Size }
+
+// Those who fit the words as far as the first "and".
+pub spec fn clause_group(everyone: [Reveler], said: [Word]) -> Group {
+  opaque
+
+  claim every at in 0..max_group_size {
+    has_bit(result, at) == (at < everyone.size and fits_clause(everyone, everyone[at], said))
+  }
+
+  group_of(everyone.map(person => fits_clause(everyone, person, said)))
+}
+
+pub spec fn fitting_group(everyone: [Reveler], said: [Word]) -> Group {
+  opaque
+
+  claim every at in 0..max_group_size {
+    has_bit(result, at) == (at < everyone.size and fits(everyone, everyone[at], said))
+  }
+
+  group_of(everyone.map(person => fits(everyone, person, said)))
+}
+
+pub spec fn is_accurate(everyone: [Reveler], phrase: Phrase) -> Bool {
+  phrase.group == fitting_group(everyone, phrase.said) and phrase.reach == reach(phrase.said)
+}
+
+// A clause has no "and".
+pub spec fn is_clause(everyone: [Reveler], phrase: Phrase) -> Bool {
+  not phrase.said.has(Word.also)
+    and phrase.group == clause_group(everyone, phrase.said)
+    and phrase.reach == clause_reach(phrase.said)
+}
+
+// Returns the phrase that has no words, which everyone fits.
+pub fn Phrase.empty(everyone: [Reveler]) -> Phrase {
+  require everyone.size <= max_group_size
+  claim is_clause(everyone, result) and result.said.is_empty()
+
+  group = group_where(everyone, _ => true)
+  proof same_members(group, clause_group(everyone, []))
+  Phrase { said: [], group, reach: 0 }
+}
+
+// Returns this description, "and" and a clause.
+pub fn Phrase.joined(self, last: Phrase) -> Phrase {
+  Phrase {
+    said: @said + [Word.also] + last.said,
+    group: in_both(@group, last.group),
+    reach: max(@reach, last.reach),
+  }
+}
+
+// What each word means in one crowd. A link has a group for each reveler, which is those who stand
+// that way to them.
+pub type Lexicon {
+  pub readonly everyone: [Reveler],
+  wearers: List<(Trait, Group)>,
+  neighbors: List<(Link, List<Group>)>,
+}
+  claim @everyone.size <= max_group_size
+  claim every (worn, group) in @wearers { are_wearers(@everyone, worn, group) }
+  claim every (link, placed) in @neighbors { are_neighbors(@everyone, link, placed) }
+
+pub fn Lexicon.new(everyone: [Reveler]) -> Lexicon {
+  require everyone.size <= max_group_size
+  claim result.everyone == everyone
+
+  Lexicon {
+    everyone,
+    wearers: traits.map(worn => (worn, wearers_of(everyone, worn))),
+    neighbors: Link.all.map(link => (link, neighbors_of(everyone, link))),
+  }
+}
+
+fn wearers_of(everyone: [Reveler], worn: Trait) -> Group {
+  require everyone.size <= max_group_size
+  claim are_wearers(everyone, worn, result)
+
+  group_where(everyone, person => person.costume.has(worn))
+}
+
+fn neighbors_of(everyone: [Reveler], link: Link) -> List<Group> {
+  require everyone.size <= max_group_size
+  claim are_neighbors(everyone, link, result)
+
+  everyone.map(other => group_where(everyone, person => person.is_placed(link, other)))
+}
+
+// Returns the clauses that put one more word in front of `rest`.
+pub fn Lexicon.extensions(self, rest: Phrase, max_reach: Size) -> List<Phrase> {
+  proved require is_clause(@everyone, rest) and rest.reach <= max_reach
+  claim every phrase in result {
+    is_clause(@everyone, phrase)
+      and phrase.said.size == rest.said.size + 1
+      and phrase.reach <= max_reach
+  }
+
+  var longer = List<Phrase>()
+  for (worn, wearers) in @wearers {
+    phrase = Phrase {
+      said: [Word.trait(worn)] + rest.said,
+      group: in_both(wearers, rest.group),
+      reach: rest.reach,
+    }
+
+    proof same_members(phrase.group, clause_group(@everyone, phrase.said))
+    longer.push(phrase)
+  }
+
+  if rest.reach >= max_reach { return longer }
+  for (link, placed) in @neighbors {
+    phrase = Phrase {
+      said: [Word.link(link)] + rest.said,
+      group: placed_by_any(placed, rest.group),
+      reach: rest.reach + 1,
+    }
+
+    proof link_group(@everyone, link, placed, rest.said, phrase.group)
+    longer.push(phrase)
+  }
+
+  longer
+}
+
+// Returns those who stand by some member of `others`.
+fn placed_by_any(placed: [Group], others: Group) -> Group {
+  require placed.size <= max_group_size
+  claim is_union(placed, others, result)
+
+  var group: Group = 0
+  for done, near in placed {
+    invariant is_union(placed[..done], others, group)
+
+    if is_in(others, done) { group = in_either(group, near) }
+  }
+
+  group
+}
