@@ -44,6 +44,24 @@ pub spec fn is_clause(everyone: [Reveler], phrase: Phrase) -> Bool {
     and phrase.reach == clause_reach(phrase.said)
 }
 
+pub spec fn is_listed(listed: [Phrase], said: [Word]) -> Bool {
+  any phrase in listed { phrase.said == said }
+}
+
+// Whether `listed` has every clause that puts one word in front of `rest`, and doesn't lead too
+// far.
+pub spec fn has_extensions(listed: [Phrase], rest: [Word], max_reach: Int) -> Bool {
+  (every worn: Trait { is_listed(listed, [Word.trait(worn)] + rest) })
+    and (clause_reach(rest) >= max_reach
+      or every link: Link { is_listed(listed, [Word.link(link)] + rest) })
+}
+
+pub spec fn is_join(both: Phrase, first: Phrase, last: Phrase) -> Bool {
+  both.said == first.said + [Word.also] + last.said
+    and both.group == in_both(first.group, last.group)
+    and both.reach == max(first.reach, last.reach)
+}
+
 // Returns the phrase that has no words, which everyone fits.
 pub fn Phrase.empty(everyone: [Reveler]) -> Phrase {
   require everyone.size <= max_group_size
@@ -56,6 +74,8 @@ pub fn Phrase.empty(everyone: [Reveler]) -> Phrase {
 
 // Returns this description, "and" and a clause.
 pub fn Phrase.joined(self, last: Phrase) -> Phrase {
+  claim is_join(result, self, last)
+
   Phrase {
     said: @said + [Word.also] + last.said,
     group: in_both(@group, last.group),
@@ -71,6 +91,12 @@ pub type Lexicon {
   neighbors: List<(Link, List<Group>)>,
 }
   claim @everyone.size <= max_group_size
+  claim every worn: Trait {
+    any (listed, _) in @wearers { listed == worn }
+  }
+  claim every link: Link {
+    any (listed, _) in @neighbors { listed == link }
+  }
   claim every (worn, group) in @wearers { are_wearers(@everyone, worn, group) }
   claim every (link, placed) in @neighbors { are_neighbors(@everyone, link, placed) }
 
@@ -108,8 +134,14 @@ pub fn Lexicon.extensions(self, rest: Phrase, max_reach: Size) -> List<Phrase> {
       and phrase.reach <= max_reach
   }
 
+  claim has_extensions(result, rest.said, max_reach)
+
   var longer = List<Phrase>()
-  for (worn, wearers) in @wearers {
+  for done, (worn, wearers) in @wearers {
+    invariant every (each, _) in @wearers[..done] {
+      is_listed(longer, [Word.trait(each)] + rest.said)
+    }
+
     phrase = Phrase {
       said: [Word.trait(worn)] + rest.said,
       group: in_both(wearers, rest.group),
@@ -121,7 +153,12 @@ pub fn Lexicon.extensions(self, rest: Phrase, max_reach: Size) -> List<Phrase> {
   }
 
   if rest.reach >= max_reach { return longer }
-  for (link, placed) in @neighbors {
+  for done, (link, placed) in @neighbors {
+    invariant every worn: Trait { is_listed(longer, [Word.trait(worn)] + rest.said) }
+    invariant every (each, _) in @neighbors[..done] {
+      is_listed(longer, [Word.link(each)] + rest.said)
+    }
+
     phrase = Phrase {
       said: [Word.link(link)] + rest.said,
       group: placed_by_any(placed, rest.group),

@@ -2,10 +2,12 @@
 //
 // The search is breadth first, over the groups of revelers that words can pick out.
 import ./crowd { Reveler, max_columns, max_rows }
-import ./groups { is_in, max_group_size, only }
-import ./meaning { reach, singles_out }
-import ./phrasebook { Phrasebook }
-import ./phrases { Lexicon, Phrase, is_accurate, is_clause }
+import ./groups { Group, is_in, max_group_size, only }
+import ./meaning { clause_reach, fits, fits_clause, reach, singles_out }
+import ./phrasebook { Phrasebook, has_phrase, picks_out }
+import ./phrases {
+  Lexicon, Phrase, clause_group, fitting_group, is_accurate, is_clause, is_join, has_extensions,
+}
 import ./words { Word }
 
 part proofs/search
@@ -23,17 +25,38 @@ pub fn briefest(
     singles_out(everyone, friend, found) and found.size <= max_words and reach(found) <= max_reach
   }
 
+  // No description within the limits is missed, or is briefer than the one that's found.
+  claim every said: List<Word> {
+    if singles_out(everyone, friend, said) and said.size <= max_words and reach(said) <= max_reach {
+      result is some(found) and found.size <= said.size
+    }
+  }
+
   lexicon = Lexicon.new(everyone)
   var clauses = Phrasebook.new(), descriptions = Phrasebook.new()
   for length in 0..=max_words {
     invariant clauses.by_length.size == length and descriptions.by_length.size == length
     invariant lists_clauses(everyone, clauses, max_reach)
     invariant lists_descriptions(everyone, descriptions, max_reach)
+    invariant covers_clauses(everyone, clauses, max_reach)
+    invariant covers_descriptions(everyone, friend, descriptions, max_reach)
+    invariant every said: List<Word> {
+      if singles_out(everyone, friend, said) and reach(said) <= max_reach { said.size >= length }
+    }
+
+    invariant not has_phrase(descriptions.by_length, only(friend), length, max_reach)
 
     add_clauses(edit clauses, lexicon, max_reach)
     add_descriptions(edit descriptions, clauses, everyone, friend, max_reach)
     for phrase in descriptions.by_length[length] {
       if phrase.group == only(friend) { return phrase.said }
+    }
+
+    prove not has_phrase(descriptions.by_length, only(friend), length + 1, max_reach)
+    prove every said: List<Word> {
+      if singles_out(everyone, friend, said) and reach(said) <= max_reach { said.size > length }
+    } by {
+      groups.same_members(fitting_group(everyone, said), only(friend))
     }
   }
 
@@ -43,19 +66,48 @@ pub fn briefest(
 // Adds the clauses that are one word longer than any so far.
 fn add_clauses(edit clauses: Phrasebook, lexicon: Lexicon, max_reach: Size) {
   proved require lists_clauses(lexicon.everyone, clauses, max_reach)
+  proved require covers_clauses(lexicon.everyone, clauses, max_reach)
   claim clauses.by_length.size == old clauses.by_length.size + 1
   claim lists_clauses(lexicon.everyone, clauses, max_reach)
+  claim covers_clauses(lexicon.everyone, clauses, max_reach)
 
-  shorter =
-    clauses.by_length.last() else return clauses.add_length([Phrase.empty(lexicon.everyone)])
+  offered: List<Phrase> = match clauses.by_length.last() {
+    none => [Phrase.empty(lexicon.everyone)]
+    some(shorter) => extend_all(lexicon, shorter, max_reach)
+  }
+
+  spec all_offered = offered
+  clauses.add_length(offered)
+  proof next_clauses_cover(lexicon.everyone, old clauses, all_offered, clauses, max_reach)
+}
+
+fn extend_all(lexicon: Lexicon, shorter: [Phrase], max_reach: Size) -> List<Phrase> {
+  proved require every rest in shorter {
+    is_clause(lexicon.everyone, rest) and rest.reach <= max_reach
+  }
+
+  claim every phrase in result {
+    is_clause(lexicon.everyone, phrase)
+      and phrase.reach <= max_reach
+      and any rest in shorter { phrase.said.size == rest.said.size + 1 }
+  }
+
+  claim every rest in shorter { has_extensions(result, rest.said, max_reach) }
+
   var longer = List<Phrase>()
-  for rest in shorter {
-    invariant are_clauses(lexicon.everyone, longer, clauses.by_length.size, max_reach)
+  for done, rest in shorter {
+    invariant every phrase in longer {
+      is_clause(lexicon.everyone, phrase)
+        and phrase.reach <= max_reach
+        and any each in shorter { phrase.said.size == each.said.size + 1 }
+    }
+
+    invariant every each in shorter[..done] { has_extensions(longer, each.said, max_reach) }
 
     longer.append(lexicon.extensions(rest, max_reach))
   }
 
-  clauses.add_length(longer)
+  longer
 }
 
 // Adds the descriptions that the friend fits, and that are one word longer than any so far. Each is
@@ -67,39 +119,72 @@ fn add_descriptions(
   friend: Size,
   max_reach: Size,
 ) {
-  require friend < max_group_size, clauses.by_length.size == descriptions.by_length.size + 1
+  require friend < everyone.size <= max_group_size,
+    clauses.by_length.size == descriptions.by_length.size + 1
   proved require lists_clauses(everyone, clauses, max_reach)
+  proved require covers_clauses(everyone, clauses, max_reach)
   proved require lists_descriptions(everyone, descriptions, max_reach)
+  proved require covers_descriptions(everyone, friend, descriptions, max_reach)
   claim descriptions.by_length.size == clauses.by_length.size
+  claim descriptions.by_length[..old descriptions.by_length.size] == old descriptions.by_length
   claim lists_descriptions(everyone, descriptions, max_reach)
+  claim covers_descriptions(everyone, friend, descriptions, max_reach)
 
   length = descriptions.by_length.size
-  var found = List<Phrase>()
+  var offered = List<Phrase>()
   for first_length in 1..length - 1 {
-    invariant are_descriptions(everyone, found, length, max_reach)
-
-    for last in clauses.by_length[length - 1 - first_length] {
-      invariant are_descriptions(everyone, found, length, max_reach)
-
-      if not is_in(last.group, friend) { continue }
-      proof phrases.clause_is_accurate(everyone, last)
-      for first in descriptions.by_length[first_length] {
-        invariant are_descriptions(everyone, found, length, max_reach)
-
-        both = first.joined(last)
-        proof phrases.joined_is_accurate(everyone, first, last, both)
-        found.push(both)
-      }
+    invariant are_descriptions(everyone, offered, length, max_reach)
+    invariant every done in 1..first_length {
+      has_joins(offered, descriptions.by_length[done], clauses.by_length[length - 1 - done], friend)
     }
+
+    firsts = descriptions.by_length[first_length]
+    lasts = clauses.by_length[length - 1 - first_length]
+    joins = join_all(firsts, lasts, friend)
+    proof joins_are_descriptions(everyone, firsts, lasts, joins, first_length, length, max_reach)
+    offered.append(joins)
   }
 
   // These come last, because "and" is easier to read than a chain that leads back to the friend.
-  for clause in clauses.by_length[length] {
-    invariant are_descriptions(everyone, found, length, max_reach)
-
-    proof phrases.clause_is_accurate(everyone, clause)
-    if is_in(clause.group, friend) { found.push(clause) }
+  whole = clauses.by_length[length].filter(clause => is_in(clause.group, friend))
+  prove every clause in whole { is_accurate(everyone, clause) } by {
+    phrases.clause_is_accurate(everyone, clause)
   }
 
-  descriptions.add_length(found)
+  offered.append(whole)
+
+  spec all_offered = offered
+  descriptions.add_length(offered)
+  proof next_descriptions_cover(
+    everyone,
+    friend,
+    clauses,
+    old descriptions,
+    all_offered,
+    descriptions,
+    max_reach,
+  )
+}
+
+// Joins each of `firsts` to each of `lasts` that the friend fits.
+fn join_all(firsts: [Phrase], lasts: [Phrase], friend: Size) -> List<Phrase> {
+  require friend < max_group_size
+  claim are_joins(result, firsts, lasts) and has_joins(result, firsts, lasts, friend)
+
+  var joins = List<Phrase>()
+  for done, last in lasts {
+    invariant are_joins(joins, firsts, lasts) and has_joins(joins, firsts, lasts[..done], friend)
+
+    if not is_in(last.group, friend) { continue }
+    for at, first in firsts {
+      invariant are_joins(joins, firsts, lasts) and has_joins(joins, firsts, lasts[..done], friend)
+      invariant every each in firsts[..at] {
+        any both in joins { is_join(both, each, last) }
+      }
+
+      joins.push(first.joined(last))
+    }
+  }
+
+  joins
 }

@@ -42,7 +42,7 @@ pub proof fn clause_is_accurate(everyone: [Reveler], clause: Phrase) {
   same_members(clause.group, fitting_group(everyone, clause.said))
 }
 
-proof fn lone_clause(everyone: [Reveler], said: [Word]) {
+pub proof fn lone_clause(everyone: [Reveler], said: [Word]) {
   require not said.has(Word.also)
   claim every person in everyone { fits_later_clauses(everyone, person, said) }
   claim reach(said) == clause_reach(said)
@@ -51,7 +51,7 @@ proof fn lone_clause(everyone: [Reveler], said: [Word]) {
 }
 
 // To fit two descriptions with "and" between them is to fit both.
-proof fn and_means_both(everyone: [Reveler], first: [Word], last: [Word]) {
+pub proof fn and_means_both(everyone: [Reveler], first: [Word], last: [Word]) {
   spec both = first + [Word.also] + last
   claim every person in everyone {
     fits_clause(everyone, person, both) == fits_clause(everyone, person, first)
@@ -75,8 +75,7 @@ proof fn and_means_both(everyone: [Reveler], first: [Word], last: [Word]) {
 
 pub proof fn joined_is_accurate(everyone: [Reveler], first: Phrase, last: Phrase, both: Phrase) {
   require is_accurate(everyone, first), is_accurate(everyone, last)
-  require both.said == first.said + [Word.also] + last.said
-  require both.group == in_both(first.group, last.group), both.reach == max(first.reach, last.reach)
+  require is_join(both, first, last)
   claim is_accurate(everyone, both)
 
   and_means_both(everyone, first.said, last.said)
