@@ -16,6 +16,13 @@ pub spec fn is_double(everyone: [Reveler], friend: Reveler, double: Reveler, dep
     })
 }
 
+// Whether someone else is the friend's double through `depth` rings of neighbors.
+pub spec fn is_doubled(everyone: [Reveler], friend: Int, depth: Int) -> Bool {
+  0 <= friend < everyone.size and any at, other in everyone {
+    at != friend and is_double(everyone, everyone[friend], other, depth)
+  }
+}
+
 // Whether every description that singles out the friend leads at least this many neighbors away.
 pub spec fn takes_reach(everyone: [Reveler], friend: Int, needed: Int) -> Bool {
   every said: List<Word> {
@@ -55,6 +62,7 @@ fn has_match(everyone: [Reveler], double: Reveler, link: Link, near: Reveler, de
 // Whether someone else passes for the friend through `depth` rings of neighbors.
 pub fn has_double(everyone: [Reveler], friend: Size, depth: Size) -> Bool {
   require friend < everyone.size
+  claim result == is_doubled(everyone, friend, depth)
   claim if result { takes_reach(everyone, friend, depth + 1) }
 
   for at, other in everyone {

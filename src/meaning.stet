@@ -51,7 +51,7 @@ pub spec fn singles_out(everyone: [Reveler], friend: Int, said: [Word]) -> Bool 
 
 // How many neighbors away the words lead before the first "and".
 pub spec fn clause_reach(said: [Word]) -> Int {
-  claim result >= 0
+  claim 0 <= result <= said.size
 
   first = said.first() else return 0
   match first {
@@ -63,7 +63,29 @@ pub spec fn clause_reach(said: [Word]) -> Int {
 
 // How many neighbors away any of the words lead. It's 2 for a neighbor's neighbor.
 pub spec fn reach(said: [Word]) -> Int {
-  claim result >= clause_reach(said)
+  claim clause_reach(said) <= result <= said.size
+
+  // Only a description of looks alone leads nowhere.
+  claim (result == 0) == every word in said { word is not :link(_) }
 
   if said.size == 0 { 0 } else { max(clause_reach(said), reach(said[1..])) }
+}
+
+// Whether every description that singles out the friend has at least this many words.
+pub spec fn takes_words(everyone: [Reveler], friend: Int, needed: Int) -> Bool {
+  every said: List<Word> {
+    not singles_out(everyone, friend, said) or said.size >= needed
+  }
+}
+
+// Whether some description within these limits singles out the friend.
+pub spec fn can_single_out(
+  everyone: [Reveler],
+  friend: Int,
+  max_words: Int,
+  max_reach: Int,
+) -> Bool {
+  any said: List<Word> {
+    singles_out(everyone, friend, said) and said.size <= max_words and reach(said) <= max_reach
+  }
 }

@@ -2,8 +2,8 @@
 import random { Rng }
 import ./costume { Costume, Hat, Height, Mask, Role }
 import ./crowd { Reveler }
-import ./doubles { has_double, takes_reach }
-import ./meaning { singles_out }
+import ./doubles { has_double, is_doubled, takes_reach }
+import ./meaning { can_single_out, singles_out, takes_words }
 import ./search
 import ./words { Word }
 
@@ -23,6 +23,15 @@ pub table Level | title: Str | rows: Size | columns: Size | costumes: Size | rea
   midnight | "Midnight"            | 4 | 8 | 3  | 2 | 6 | 9
 }
 
+// Looks are enough in three crowds, then three need neighbors, and four need their neighbors too.
+claim Level.all.size == 10
+
+claim every level: Level {
+  level.reach == if Int(level) < 3 { 0 } else if Int(level) < 6 { 1 } else { 2 }
+}
+
+claim every level: Level { 2 <= level.budget - level.briefest <= 3 }
+
 pub type Puzzle {
   pub readonly level: Level,
   pub readonly everyone: List<Reveler>,
@@ -31,8 +40,14 @@ pub type Puzzle {
 }
   // Some description within the budget singles out the friend.
   claim singles_out(@everyone, @friend, @answer) and @answer.size <= @level.budget
-  // No description does that without leading as many neighbors away as the level says.
+  // The answer is as brief as the level says, and there's none briefer.
+  claim @answer.size == @level.briefest and takes_words(@everyone, @friend, @level.briefest)
+  // The advice is good. It's necessary to lead as many neighbors away as the level says, and that's
+  // enough to win.
   claim takes_reach(@everyone, @friend, @level.reach)
+  claim can_single_out(@everyone, @friend, @level.budget, @level.reach)
+  // If the advice speaks of a double, there is one.
+  claim @level.reach == 0 or is_doubled(@everyone, @friend, @level.reach - 1)
 
 // Most places in a crowd give a puzzle well within this many tries. The friend stays in one place
 // that long, or they'd nearly always be in a corner, where a double has the fewest neighbors to
@@ -41,7 +56,7 @@ const tries_in_one_place = 5000
 
 // Deals crowds until one is exactly as hard as the level asks.
 pub fn Puzzle.deal(level: Level, edit rng: Rng) -> Puzzle {
-  claim result.level == level
+  claim result.level == level and fills_the_steps(result.everyone, level)
 
   loop {
     friend = rng.below(level.rows * level.columns)
@@ -54,7 +69,17 @@ pub fn Puzzle.deal(level: Level, edit rng: Rng) -> Puzzle {
 // Returns none if this crowd is too easy or too hard for the level.
 pub fn Puzzle.of(level: Level, take everyone: List<Reveler>, friend: Size) -> Puzzle? {
   require friend < everyone.size
-  claim if result is some(made) { made.level == level }
+  claim if result is some(made) {
+    made.level == level and made.everyone == old everyone and made.friend == friend
+  }
+
+  // No crowd that suits the level is refused.
+  claim if (level.reach == 0 or is_doubled(old everyone, friend, level.reach - 1))
+      and takes_words(old everyone, friend, level.briefest)
+      and can_single_out(old everyone, friend, level.briefest, level.briefest)
+      and can_single_out(old everyone, friend, level.budget, level.reach) {
+    result is not none
+  }
 
   if level.reach > 0 and not has_double(everyone, friend, level.reach - 1) { return none }
   if has_double(everyone, friend, level.reach) { return none }
@@ -70,11 +95,29 @@ pub fn Puzzle.of(level: Level, take everyone: List<Reveler>, friend: Size) -> Pu
   Puzzle { level, everyone, friend, answer }
 }
 
+// Whether there's one reveler in each of the level's places, so that nobody is hidden or missing.
+pub spec fn fills_the_steps(everyone: [Reveler], level: Level) -> Bool {
+  everyone.size == level.rows * level.columns and is_in_rows(everyone, level.columns)
+}
+
+spec fn is_in_rows(everyone: [Reveler], columns: Int) -> Bool {
+  every at, person in everyone {
+    person.column < columns and at == person.row * columns + person.column
+  }
+}
+
 fn random_crowd(level: Level, edit rng: Rng) -> List<Reveler> {
+  claim fills_the_steps(result, level)
+
   costumes = wardrobe(level.costumes, edit rng)
   var everyone = List<Reveler>()
   for row in 0..level.rows {
+    invariant everyone.size == row * level.columns and is_in_rows(everyone, level.columns)
+
     for column in 0..level.columns {
+      invariant everyone.size == row * level.columns + column
+        and is_in_rows(everyone, level.columns)
+
       everyone.push(Reveler { row, column, costume: pick(costumes, edit rng) })
     }
   }
