@@ -1,8 +1,30 @@
 // What a description means. The claims are stated in these terms, so keep them apart from the code
 // that they judge.
+import unicode
 import ./costume { Trait }
 import ./crowd { Reveler }
 import ./words { Link, Word }
+
+// The code points of these letters, in lower case.
+pub spec fn lowercase(letters: [Char]) -> [Int] { letters.map(letter => Int(letter.lower_ascii())) }
+
+pub spec fn spells(letters: [Char], word: Word) -> Bool {
+  lowercase(letters) == utf8_chars(word.spelling())
+}
+
+// What a run of letters is heard as, which is the word that it spells, or nothing.
+pub spec fn heard_as(letters: [Char]) -> [Word] {
+  word = words.vocabulary.first_where(each => spells(letters, each)) else return []
+  [word]
+}
+
+// The known words in a typed line, in order. Anything that isn't a letter ends a word.
+pub spec fn words_in(line: [Char]) -> [Word] {
+  decreases line.size
+
+  gap = line.find_where(char => not unicode.is_letter(char)) else return heard_as(line)
+  heard_as(line[..gap]) + words_in(line[gap + 1..])
+}
 
 pub spec fn shows(person: Reveler, wanted: Trait) -> Bool {
   wanted == :height(person.costume.height)

@@ -1,6 +1,9 @@
 // The messenger's vocabulary, and what the messenger hears in a typed line.
 import unicode
 import ./costume { Trait, traits }
+import ./meaning { heard_as, lowercase, spells, words_in }
+
+part proofs/words
 
 // Where someone stands in relation to a neighbor.
 pub type Link = beside | above | below
@@ -21,32 +24,76 @@ pub fn Word.spelling(self) -> Str {
   }
 }
 
-pub fn look_up(spelling: Str) -> Word? {
-  claim if result is some(word) { word.spelling() == spelling }
-  claim (result is none) == every word in vocabulary { word.spelling() != spelling }
+fn look_up(spelling: Str) -> Word? {
+  claim every word: Word { (result == word) == (word.spelling() == spelling) }
 
   vocabulary.first_where(word => word.spelling() == spelling)
 }
 
-// Splits a line into runs of letters, in lower case.
-pub fn spellings(line: Str) -> List<Text> {
-  var spaced = ""
-  for char in line.chars {
-    spaced.push_char(if unicode.is_letter(char) { char.lower_ascii() } else { ' ' })
+// Returns the word that these letters spell, in either case.
+fn recognize(letters: [Char]) -> Word? {
+  claim every word: Word { (result == word) == spells(letters, word) }
+  claim heard_as(letters) == match result {
+    some(word) => [word]
+    none => []
   }
 
-  spaced.words().map(word => Text(word))
+  var spelling = ""
+  for done, letter in letters {
+    invariant utf8_chars(spelling) == lowercase(letters[..done])
+
+    proof utf8_push(spelling, Int(letter.lower_ascii()))
+    spelling.push_char(letter.lower_ascii())
+  }
+
+  prove every word: Word { (word.spelling() == spelling) == spells(letters, word) } by {
+    utf8_back(word.spelling(), spelling)
+  }
+
+  look_up(spelling)
 }
 
 // Only these words are paid for, and only these decide who waves.
-pub fn known(typed: [Text]) -> List<Word> { typed.filter_map(spelling => look_up(spelling)) }
+pub fn hear(line: Str) -> List<Word> {
+  claim result == words_in(line.char_list())
 
-pub fn hear(line: Str) -> List<Word> { known(spellings(line)) }
+  chars = line.char_list()
+  var said = List<Word>(), start = 0
+  while start < chars.size {
+    invariant said + words_in(chars[min(start, chars.size)..]) == words_in(chars)
 
-// An unknown word changes nothing, wherever it's put.
-pub proof fn unknown_words_are_free(before: [Text], unknown: Text, after: [Text], typed: [Text]) {
-  require every word in vocabulary { word.spelling() != unknown }
-  require typed == before + [unknown] + after
+    rest = chars[start..]
+    length = rest.find_where(char => not unicode.is_letter(char)) else rest.size
+    proof first_word(chars, start, length)
+    if recognize(rest[..length]) is some(word) { said.push(word) }
+    start += length + 1
+  }
 
-  claim known(typed) == known(before) + known(after)
+  said
+}
+
+// Between them, the next three rules decide what's heard in any line, without `words_in`.
+
+// No word is dropped, added or moved when two lines are put together, with a gap between them.
+pub proof fn words_are_heard_in_order(before: Str, gap: Char, after: Str, line: Str) {
+  require not unicode.is_letter(gap)
+  require line.char_list() == before.char_list() + [gap] + after.char_list()
+  claim hear(line) == hear(before) + hear(after)
+
+  gap_splits(before.char_list(), gap, after.char_list())
+}
+
+pub proof fn known_words_are_heard(typed: Str, word: Word) {
+  require spells(typed.char_list(), word)
+  claim hear(typed) == [word]
+
+  spelled_with_letters(typed.char_list(), word)
+  prove typed.char_list().find_where(char => not unicode.is_letter(char)) is none
+  prove recognize(typed.char_list()) == word
+}
+
+pub proof fn unknown_words_are_free(typed: Str) {
+  require every char in typed.char_list() { unicode.is_letter(char) }
+  require every word: Word { not spells(typed.char_list(), word) }
+  claim hear(typed).is_empty()
 }

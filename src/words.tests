@@ -5,6 +5,11 @@ test "the spec's example is four words" {
     == [:trait(:height(:tall)), :trait(:mask(:red)), :link(:beside), :trait(:role(:drummer))]
 }
 
+test "the vocabulary is the README's" {
+  expect vocabulary.map(word => Text(word.spelling())).join(" ")
+    == "tall short crowned horned plumed red blue green gold drummer juggler piper beside above below and"
+}
+
 test "every word is heard as itself" (word: Word) { expect hear(word.spelling()) == [word] }
 
 test "capitals and punctuation don't matter" {
@@ -15,10 +20,18 @@ test "a word inside a longer one isn't heard" {
   expect heard("bored redé tallest stand re d") == ""
 }
 
+test "a digit ends a word, and a plural is unknown" {
+  expect heard("red2gold 4tall drummers crown not") == "red gold tall"
+}
+
 test "a repeated word is heard each time" { expect heard("red red") == "red red" }
 
 test "unknown words change nothing" (said: List<(Word, Text)>) {
   // No word has a z in it.
-  line = said.map(((word, noise)) => "{word.spelling()} z{spellings(noise).join("z")} ").join("")
+  line = said
+    .map(
+      ((word, noise)) => "{word.spelling()} z{noise.char_list().map(char => "{char}z").join("")} "
+    )
+    .join("")
   expect hear(line) == said.map(((word, _)) => word)
 }
