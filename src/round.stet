@@ -1,6 +1,6 @@
 // One crowd being played: what's been typed, who's waving, and how it ended.
 import ./crowd
-import ./meaning { fits, singles_out }
+import ./meaning { fits, singles_out, words_in }
 import ./puzzle { Level, Puzzle }
 import ./words { Word }
 
@@ -21,6 +21,21 @@ pub fn Outcome.points(self) -> Int {
 
 pub fn Outcome.is_briefest(self) -> Bool { @points() == best_points }
 
+// Whether this is how a crowd at this level can end. The numbers are README.md's, and not the
+// constants above, so that a slip in those is caught.
+pub spec fn is_fair(level: Level, outcome: Outcome) -> Bool {
+  :found(word_count, points) = outcome else return true
+  level.briefest <= word_count <= level.budget
+    and points == 100 - 20 * (word_count - level.briefest)
+}
+
+pub proof fn fewer_words_earn_more(level: Level, shorter: Outcome, longer: Outcome) {
+  require is_fair(level, shorter), is_fair(level, longer)
+  claim if shorter is :found(fewer, _) and longer is :found(more, _) and fewer < more {
+    shorter.points() > longer.points()
+  }
+}
+
 // Why the messenger won't take a description.
 pub type Objection = over_budget | nobody_fits | friend_doesnt_fit | others_fit(Size)
 
@@ -31,6 +46,8 @@ pub type Round {
   pub readonly waving: List<Bool>,
   pub readonly outcome: Outcome?,
 }
+  // The description is the known words in the line, until giving up replaces it with the answer.
+  claim @said == if @outcome == :gave_up { @puzzle.answer } else { words_in(@line.char_list()) }
   // The people who wave are exactly those who fit the description.
   claim @waving.size == @puzzle.everyone.size
   claim every at, person in @puzzle.everyone {
@@ -42,11 +59,45 @@ pub type Round {
       and word_count == @said.size <= @puzzle.level.budget
       and points == purse(@puzzle.level) - word_price * word_count
   }
-  // Finding the friend is always better than giving up.
-  claim if @outcome is some(:found(_, points)) { points > 0 }
+  claim if @outcome is some(ended) { is_fair(@puzzle.level, ended) }
+  // Finding the friend is always better than giving up, and never earns more than 100.
+  claim if @outcome is some(:found(_, points)) { 0 < points <= 100 }
+
+// The star says "It can't be said any more briefly", and is given exactly when that's so.
+pub proof fn star_is_earned(played: Round, ended: Outcome) {
+  require played.outcome == ended
+  claim ended.is_briefest()
+    == (ended is :found(..)
+      and meaning.takes_words(played.puzzle.everyone, played.puzzle.friend, played.said.size))
+}
+
+// Whether the typed line has few enough known words, and they fit the friend and nobody else.
+pub spec fn is_winning(played: Round) -> Bool {
+  said = words_in(played.line.char_list())
+  singles_out(played.puzzle.everyone, played.puzzle.friend, said)
+    and said.size <= played.puzzle.level.budget
+}
+
+// The next four say what each of the player's moves does. Game and App claim them too.
+pub spec fn is_fresh(played: Round) -> Bool { played.outcome is none and played.line == "" }
+
+pub spec fn is_described(before: Round, line: Str, after: Round) -> Bool {
+  if before.outcome is not none { return after == before }
+  after.puzzle == before.puzzle and after.line == line and after.outcome is none
+}
+
+pub spec fn is_sent(before: Round, after: Round) -> Bool {
+  if before.outcome is not none or not is_winning(before) { return after == before }
+  after.puzzle == before.puzzle and after.line == before.line and after.outcome is some(:found(..))
+}
+
+pub spec fn is_given_up(before: Round, after: Round) -> Bool {
+  if before.outcome is not none { return after == before }
+  after.puzzle == before.puzzle and after.outcome == :gave_up
+}
 
 pub fn Round.new(take dealt: Puzzle) -> Round {
-  claim result.outcome is none and result.said.is_empty()
+  claim is_fresh(result) and result.said.is_empty() and result.puzzle == old dealt
 
   waving = crowd.wavers(dealt.everyone, [])
   Round { puzzle: dealt, line: "", said: [], waving, outcome: none }
@@ -54,8 +105,7 @@ pub fn Round.new(take dealt: Puzzle) -> Round {
 
 // Replaces the description, unless the round is over.
 pub fn Round.describe(edit self, line: Str) {
-  claim @outcome == old @outcome and @puzzle == old @puzzle
-  claim if @outcome is none { @line == line and @said == words.hear(line) }
+  claim is_described(old self, line, self)
 
   if @outcome is not none { return }
   @line = line
@@ -66,6 +116,15 @@ pub fn Round.describe(edit self, line: Str) {
 pub fn Round.objection(self) -> Objection? {
   claim (result is none)
     == (singles_out(@puzzle.everyone, @puzzle.friend, @said) and @said.size <= @puzzle.level.budget)
+
+  // The reason that's given is true.
+  claim match result {
+    none => true
+    some(:over_budget) => @said.size > @puzzle.level.budget
+    some(:nobody_fits) => not @waving.has(true)
+    some(:friend_doesnt_fit) => @waving.has(true) and not @waving[@puzzle.friend]
+    some(:others_fit(others)) => @waving[@puzzle.friend] and others == @waving.count_of(true) - 1
+  }
 
   if @said.size > @puzzle.level.budget { return :over_budget }
   if crowd.only_friend_waves(@puzzle.everyone, @puzzle.friend, @said) { return none }
@@ -80,21 +139,14 @@ pub fn Round.points_on_offer(self) -> Int { purse(@puzzle.level) - word_price * 
 
 // Ends the round if the messenger takes the description. Otherwise nothing changes.
 pub fn Round.send(edit self) {
-  claim if old @outcome is none {
-    (@outcome is some(:found(..)))
-      == (singles_out(@puzzle.everyone, @puzzle.friend, @said)
-        and @said.size <= @puzzle.level.budget)
-  }
-
-  claim @said == old @said and @puzzle == old @puzzle
-  claim if old @outcome is not none or @outcome is not some(:found(..)) { @outcome == old @outcome }
+  claim is_sent(old self, self)
 
   if @outcome is none and @objection() is none { @outcome = :found(@said.size, @points_on_offer()) }
 }
 
 // Ends the round for no points, and shows the answer at work.
 pub fn Round.give_up(edit self) {
-  claim if old @outcome is not none { @outcome == old @outcome }
+  claim is_given_up(old self, self)
 
   if @outcome is not none { return }
   @said = @puzzle.answer
