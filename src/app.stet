@@ -16,17 +16,17 @@ pub fn App.new(seed: u32) -> App { App { game: Game.new(seed) } }
 
 pub fn App.describe(edit self, line: Str) {
   if line == @game.current.line { return }
-  @game.current.describe(line)
+  @game.describe(line)
   @was_refused = false
 }
 
 pub fn App.send(edit self) {
-  @game.current.send()
+  @game.send()
   @was_refused = @game.current.outcome is none
 }
 
 pub fn App.give_up(edit self) {
-  @game.current.give_up()
+  @game.give_up()
   @was_refused = false
   @screen = :playing
 }

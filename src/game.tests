@@ -1,8 +1,8 @@
 import ./prose
 
 fn Game.answer(edit self, extra: Str) {
-  @current.describe("{prose.tell(@current.puzzle.answer)} {extra}")
-  @current.send()
+  @describe("{prose.tell(@current.puzzle.answer)} {extra}")
+  @send()
 }
 
 test "every carnival can be played to a perfect score" (seed: u32) {
@@ -22,7 +22,7 @@ test "each crowd is counted once, as soon as it ends" {
   expect game.score() == 80
   game.next_crowd()
   expect game.score() == 80
-  game.current.give_up()
+  game.give_up()
   game.next_crowd()
   game.answer("")
   expect game.outcomes() == [:found(2, 80), :gave_up, :found(3, 100)] and game.score() == 180
