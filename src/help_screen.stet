@@ -29,14 +29,14 @@ const examples: List<(Text, Text)> = [
 
 pub fn welcome(edit state: App) {
   page(state.is_offbeat, () => {
-    if ui.is_pressed(:enter, help: "start") { state.screen = :playing }
+    if ui.is_pressed(:enter, help: "start") { state.show_crowd() }
   })
 }
 
 pub fn menu(edit state: App) {
   page(state.is_offbeat, () => {
     if ui.is_pressed(:escape, help: "back to the crowd") or ui.is_pressed(:enter) {
-      state.screen = :playing
+      state.show_crowd()
     }
 
     if state.game.current.outcome is none

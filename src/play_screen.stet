@@ -29,7 +29,7 @@ pub fn show(edit state: App) {
   })
 
   offer = if state.game.current.outcome is none { "help or give up" } else { "help" }
-  if ui.is_pressed(:escape, help: offer) { state.screen = :menu }
+  if ui.is_pressed(:escape, help: offer) { state.show_menu() }
 }
 
 fn heading(carnival: Game) {
