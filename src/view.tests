@@ -1,7 +1,8 @@
 // A Session runs the view with no terminal.
 import ./crowd
+import ./onlooker { Sight, look_at }
 import ./prose
-import ./puzzle { Level }
+import ./puzzle { Level, Puzzle }
 import ./words
 
 type Player { state: App, session: ui.Session }
@@ -169,6 +170,30 @@ test "the scores list every crowd, and n starts a new carnival" {
   expect fresh.contains("Crowd 1 of 10") and fresh.contains("Score 0")
 }
 
+// What a player should see of this crowd after these words.
+fn sight_of(dealt: Puzzle, said: [words.Word]) -> Sight {
+  Sight {
+    everyone: dealt.everyone,
+    has_hearts: List.filled_by(dealt.everyone.size, at => at == dealt.friend),
+    waving: crowd.wavers(dealt.everyone, said),
+  }
+}
+
+test "in every crowd, each word raises the right arms, and every costume can be read off the screen" {
+  var player = Player()
+  player.session.resize(each((80, 24), (131, 40)))
+  for _ in Level.all {
+    dealt = player.state.game.current.puzzle
+    for word in words.vocabulary {
+      player.session.advance(400ms)
+      expect look_at(player.press("\x15{word.spelling()}")) == sight_of(dealt, [word])
+    }
+
+    expect look_at(player.give_up()) == sight_of(dealt, dealt.answer)
+    _ = player.press("\r")
+  }
+}
+
 type Move =
   | say(words.Word)
   | type_text(Text)
@@ -203,6 +228,7 @@ test "whatever is pressed, the wavers on the screen are those who fit the line" 
       fitting = crowd.wavers(played.puzzle.everyone, words.hear(played.line))
       (above_line, _) = screen.cut_text("Your friend is: ")
       expect raised_arms(above_line) == fitting.count(fits => fits)
+      expect look_at(screen) == sight_of(played.puzzle, words.hear(played.line))
     }
 
     expect 0 <= player.state.game.score() <= 1000

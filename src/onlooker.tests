@@ -1,0 +1,71 @@
+// Reads the crowd off a screen's text as a player would, with no color. It learns what each shape
+// means from the vocabulary on that screen, and shares no code with what drew it.
+import ./crowd { Reveler }
+import ./helpers { costume_of }
+
+// The lists are in reading order.
+pub data Sight { everyone: List<Reveler>, has_hearts: List<Bool>, waving: List<Bool> }
+
+type Grid { rows: List<List<Char>> }
+
+// Returns the cells that are up to `radius` to each side of this one.
+fn Grid.around(self, row: Int, column: Int, radius: Int) -> Text {
+  @rows[row][column - radius..column + radius + 1].map(cell => "{cell}").join("")
+}
+
+// Where a figure's top row is, and the middle of its mask.
+data Spot { top: Int, column: Int, face: Int }
+
+pub fn look_at(screen: Str) -> Sight {
+  grid = Grid { rows: screen.lines().map(line => line.pad_end(256).char_list()) }
+  first_row = (grid.rows.find_where(row => row.has('▼')) else panic("there's no bunting")) + 1
+  end_row = grid.rows.find_where(row => row.has('─')) else panic("there's no line under the crowd")
+
+  var legend = Map<Text, Text>(), spots = List<Spot>()
+  for row in first_row..end_row {
+    cells = grid.rows[row]
+    edge = cells.find('│')
+    if edge is some(bar) {
+      legend[grid.around(row, bar + 3, 1)] = grid.around(row, bar + 9, 4)
+    }
+
+    for column, cell in cells[..edge else cells.size] {
+      if cell != '.' { continue }
+      has_legs = grid.around(row + 2, column, 1) == `/ \`
+      spots.push(Spot { top: if has_legs { row - 1 } else { row - 2 }, column, face: row })
+    }
+  }
+
+  spots.sort_by(spot => (spot.top, spot.column))
+  tops = Set.of(spots.map(spot => spot.top)).keys()
+  columns = Set.of(spots.map(spot => spot.column)).keys().sorted()
+  Sight {
+    everyone: spots.map(spot => Reveler {
+      row: tops.count(top => top < spot.top),
+      column: columns.count(column => column < spot.column),
+      costume: costume_of(looks_at(grid, spot, legend)),
+    }),
+    has_hearts: spots.map(spot => grid.rows[spot.top][spot.column - 3] == '♥'),
+    waving: spots.map(spot => is_waving(grid, spot)),
+  }
+}
+
+fn looks_at(grid: Grid, spot: Spot, legend: Map<Text, Text>) -> Text {
+  var looks = if spot.face == spot.top + 1 { "tall" } else { "short" }
+  for row in spot.face - 1..=spot.face + 1 {
+    shape = grid.around(row, spot.column, 1)
+    word = legend.get(shape) else panic("the vocabulary doesn't show {shape}")
+    looks.add(" {word}")
+  }
+
+  looks
+}
+
+fn is_waving(grid: Grid, spot: Spot) -> Bool {
+  beside_face = (grid.rows[spot.face][spot.column - 3], grid.rows[spot.face][spot.column + 3])
+  beside_body =
+    (grid.rows[spot.face + 1][spot.column - 2], grid.rows[spot.face + 1][spot.column + 2])
+  is_raised = beside_face == ('\\', '/') or beside_face == ('|', '|')
+  if is_raised == (beside_body == ('/', '\\')) { panic("the arms are neither up nor down") }
+  is_raised
+}
