@@ -1,4 +1,5 @@
 // A Session runs the view with no terminal.
+import random
 import ./crowd
 import ./onlooker { Sight, look_at }
 import ./prose
@@ -233,4 +234,123 @@ test "whatever is pressed, the wavers on the screen are those who fit the line" 
 
     expect 0 <= player.state.game.score() <= 1000
   }
+}
+
+// The rules of a whole carnival, kept apart from App, Game and Round. It follows the keys, and says
+// what the screen should show.
+type Model {
+  number: Int = 1,
+  line: Text = "",
+  ending: Ending? = none,
+  score: Int = 0,
+  page: Page = :crowd,
+}
+
+type Ending = won | gave_up
+type Page = crowd | menu | scores
+
+fn Model.press(edit self, key: Char, dealt: Puzzle) {
+  match @page {
+    :scores => if key == 'n' { self = Model {} }
+    :menu => if key == 'g' and @ending is none {
+      @ending = :gave_up
+      @page = :crowd
+    } else if key is '\r' | '\x1b' {
+      @page = :crowd
+    }
+    :crowd if key == '\x1b' => @page = :menu
+    :crowd if @ending is none => @edit_line(key, dealt)
+    :crowd if key != '\r' => {}
+    :crowd if @number == 10 => @page = :scores
+    :crowd => self = Model { number: @number + 1, score: @score }
+  }
+}
+
+fn Model.edit_line(edit self, key: Char, dealt: Puzzle) {
+  match key {
+    '\x7f' => _ = @line.pop()
+    '\x15' => @line.clear()
+    '\r' => {
+      said = words.hear(@line)
+      sight = sight_of(dealt, said)
+      if sight.waving == sight.has_hearts and said.size <= dealt.level.budget {
+        @ending = :won
+        @score += 100 - 20 * (said.size - dealt.answer.size)
+      }
+    }
+    else => @line.push_char(key)
+  }
+}
+
+fn Model.check(self, screen: Str, dealt: Puzzle) {
+  match @page {
+    :scores => expect screen.contains("You scored {@score} of 1000.")
+    :menu => expect screen.contains("back to the crowd")
+    :crowd => {
+      heading = screen.lines()[0].words().list().join(" ")
+      expect heading == "{Level.all[@number - 1].title} Crowd {@number} of 10 Score {@score}"
+      expect screen.contains("Found in") == (@ending == :won)
+      said = if @ending == :gave_up { dealt.answer } else { words.hear(@line) }
+      expect look_at(screen) == sight_of(dealt, said)
+    }
+  }
+}
+
+type Step = say(words.Word) | mumble | erase | clear | enter | escape | letter_g | answer | pad
+
+fn Step.keys(self, dealt: Puzzle) -> Text {
+  match self {
+    :say(word) => " {word.spelling()}"
+    :mumble => ", Not É 4"
+    :erase => "\x7f"
+    :clear => "\x15"
+    :enter => "\r"
+    :escape => "\x1b"
+    :letter_g => "g"
+    :answer => "\x15{prose.tell(dealt.answer)}"
+    :pad => " AND"
+  }
+}
+
+// Takes these steps on the screen and in the model, and returns the scores of the carnivals that
+// end.
+fn play_beside_model(seed: u32, steps: [Step]) -> List<Int> {
+  var player = Player { state: App.new(seed), session: ui.Session.new((80, 24)) }
+  var model = Model {}, scores = List<Int>()
+  _ = player.press("\r")
+  for step in steps {
+    dealt = copy player.state.game.current.puzzle
+    keys = step.keys(dealt)
+    for key in keys.chars { model.press(key, dealt) }
+    screen = player.press(keys)
+    model.check(screen, player.state.game.current.puzzle)
+    if model.page is :scores and step is :enter { scores.push(model.score) }
+  }
+
+  scores
+}
+
+test "the screen agrees with a plain model of the carnival" (seed: u32, steps: List<Step>) {
+  _ = play_beside_model(seed, steps.first_items(40))
+}
+
+// Generated steps seldom get past the first few crowds.
+test "it still agrees after a long random walk through a whole carnival" {
+  seed = each(0..3)
+  var rng = random.new(seed), steps = List<Step>()
+  for _ in 0..70 {
+    said = Step.say(words.vocabulary[rng.below(words.vocabulary.size)])
+    runs: List<List<Step>> = [
+      [:answer, :enter, :enter],
+      [:answer, :pad, :mumble, :enter],
+      [:answer, :pad, :pad, :pad, :pad, :enter],
+      [:escape, :letter_g, :enter],
+      [said, :enter],
+      [said, :erase, :clear],
+      [:escape, said, :escape],
+    ]
+    steps += runs[rng.below(runs.size)]
+  }
+
+  expect play_beside_model(u32(seed), steps).any(score => score > 0)
 }
