@@ -4,6 +4,7 @@ import ./crowd
 import ./onlooker { Sight, look_at }
 import ./prose
 import ./puzzle { Level, Puzzle }
+import ./search
 import ./words
 
 type Player { state: App, session: ui.Session }
@@ -90,6 +91,26 @@ test "every crowd fits on the smallest screen, and can be won" {
   }
 
   expect player.press("").contains("You scored 1000 of 1000")
+}
+
+test "following the advice on the screen wins every crowd of carnival 22" {
+  var player = Player { state: App.new(22), session: ui.Session.new((80, 24)) }
+  advice = [
+    "Describe the reveler with",
+    "Say who your friend is beside",
+    "Describe a neighbor's neighbor",
+  ]
+  for reach in [0, 0, 0, 1, 1, 1, 2, 2, 2, 2] {
+    screen = player.press("\r").words().list().join(" ")
+    dealt = player.state.game.current.puzzle
+    budget = dealt.level.budget
+    expect screen.contains(advice[reach])
+    expect screen.contains("Words 0 of {budget} · Briefest {dealt.answer.size} ")
+
+    said =
+      search.briefest(dealt.everyone, dealt.friend, budget, reach) else panic("it can't be won")
+    expect player.press("{prose.tell(said)}\r").contains("Found in {said.size} word")
+  }
 }
 
 test "a terminal that's too small says so, and keeps the description" {
