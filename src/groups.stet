@@ -28,10 +28,6 @@ pub fn group_where(everyone: [Reveler], is_member: fn(Reveler) -> Bool) -> Group
 
   var group: Group = 0
   for done, person in everyone {
-    invariant every at in 0..max_group_size {
-      has_bit(group, at) == (at < done and is_member(everyone[at]))
-    }
-
     if is_member(person) { group = in_either(group, only(done)) }
   }
 

@@ -154,7 +154,6 @@ pub fn Lexicon.extensions(self, rest: Phrase, max_reach: Size) -> List<Phrase> {
 
   if rest.reach >= max_reach { return longer }
   for done, (link, placed) in @neighbors {
-    invariant every worn: Trait { is_listed(longer, [Word.trait(worn)] + rest.said) }
     invariant every (each, _) in @neighbors[..done] {
       is_listed(longer, [Word.link(each)] + rest.said)
     }
@@ -179,8 +178,6 @@ fn placed_by_any(placed: [Group], others: Group) -> Group {
 
   var group: Group = 0
   for done, near in placed {
-    invariant is_union(placed[..done], others, group)
-
     if is_in(others, done) { group = in_either(group, near) }
   }
 

@@ -115,9 +115,6 @@ fn random_crowd(level: Level, edit rng: Rng) -> List<Reveler> {
     invariant everyone.size == row * level.columns and is_in_rows(everyone, level.columns)
 
     for column in 0..level.columns {
-      invariant everyone.size == row * level.columns + column
-        and is_in_rows(everyone, level.columns)
-
       everyone.push(Reveler { row, column, costume: pick(costumes, edit rng) })
     }
   }

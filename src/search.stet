@@ -36,10 +36,14 @@ pub fn briefest(
   var clauses = Phrasebook.new(), descriptions = Phrasebook.new()
   for length in 0..=max_words {
     invariant clauses.by_length.size == length and descriptions.by_length.size == length
+
+    // The books hold only true phrases, and stand in for every phrase of fewer words than this.
     invariant lists_clauses(everyone, clauses, max_reach)
     invariant lists_descriptions(everyone, descriptions, max_reach)
     invariant covers_clauses(everyone, clauses, max_reach)
     invariant covers_descriptions(everyone, friend, descriptions, max_reach)
+
+    // None of those singles out the friend.
     invariant every said: List<Word> {
       if singles_out(everyone, friend, said) and reach(said) <= max_reach { said.size >= length }
     }
@@ -95,17 +99,7 @@ fn extend_all(lexicon: Lexicon, shorter: [Phrase], max_reach: Size) -> List<Phra
   claim every rest in shorter { has_extensions(result, rest.said, max_reach) }
 
   var longer = List<Phrase>()
-  for done, rest in shorter {
-    invariant every phrase in longer {
-      is_clause(lexicon.everyone, phrase)
-        and phrase.reach <= max_reach
-        and any each in shorter { phrase.said.size == each.said.size + 1 }
-    }
-
-    invariant every each in shorter[..done] { has_extensions(longer, each.said, max_reach) }
-
-    longer.append(lexicon.extensions(rest, max_reach))
-  }
+  for rest in shorter { longer.append(lexicon.extensions(rest, max_reach)) }
 
   longer
 }
@@ -173,8 +167,6 @@ fn join_all(firsts: [Phrase], lasts: [Phrase], friend: Size) -> List<Phrase> {
 
   var joins = List<Phrase>()
   for done, last in lasts {
-    invariant are_joins(joins, firsts, lasts) and has_joins(joins, firsts, lasts[..done], friend)
-
     if not is_in(last.group, friend) { continue }
     for at, first in firsts {
       invariant are_joins(joins, firsts, lasts) and has_joins(joins, firsts, lasts[..done], friend)

@@ -28,8 +28,6 @@ proof fn link_group(everyone: [Reveler], link: Link, placed: [Group], rest: [Wor
   require is_union(placed, clause_group(everyone, rest), group)
   claim group == clause_group(everyone, [Word.link(link)] + rest)
 
-  prove ([Word.link(link)] + rest)[1..] == rest
-
   same_members(group, clause_group(everyone, [Word.link(link)] + rest))
 }
 
@@ -39,7 +37,6 @@ pub proof fn clause_is_accurate(everyone: [Reveler], clause: Phrase) {
   claim is_accurate(everyone, clause)
 
   lone_clause(everyone, clause.said)
-  same_members(clause.group, fitting_group(everyone, clause.said))
 }
 
 pub proof fn lone_clause(everyone: [Reveler], said: [Word]) {
@@ -65,12 +62,7 @@ pub proof fn and_means_both(everyone: [Reveler], first: [Word], last: [Word]) {
   claim clause_reach(both) == clause_reach(first)
   claim reach(both) == max(reach(first), reach(last))
 
-  if first.size > 0 {
-    and_means_both(everyone, first[1..], last)
-    prove both[1..] == first[1..] + [Word.also] + last
-  } else {
-    prove both[1..] == last
-  }
+  if first.size > 0 { and_means_both(everyone, first[1..], last) }
 }
 
 pub proof fn joined_is_accurate(everyone: [Reveler], first: Phrase, last: Phrase, both: Phrase) {

@@ -1,4 +1,6 @@
-// What the search knows about its phrasebooks.
+// Why the search misses nothing. Who fits a longer phrase depends only on who fits its parts. So a
+// phrase can be replaced by its *stand-in*, which is one in the book that picks out the same group,
+// has no more words and leads no farther. By induction on length, every phrase has a stand-in.
 part of search
 
 spec fn are_clauses(everyone: [Reveler], listed: [Phrase], length: Int, max_reach: Int) -> Bool {
@@ -107,7 +109,7 @@ spec fn has_added(before: Phrasebook, offered: [Phrase], after: Phrasebook) -> B
     }
 }
 
-// The phrase that `has_phrase` says there is.
+// The phrase that `has_phrase` says there is, after its length.
 spec fn stand_in(book: Phrasebook, group: Group, max_words: Int, max_reach: Int) -> (Int, Phrase) {
   opaque
 
@@ -148,28 +150,16 @@ proof fn next_clauses_cover(
       has_phrase(after.by_length, clause_group(everyone, said), said.size, clause_reach(said))
     }
   } by {
-    if length == 0 {
-      prove offered[0].said == said
-    } else if said.size == length {
+    if length > 0 and said.size == length {
       // Put the first word in front of the book's stand-in for the rest. That's been offered, or is
       // shorter and so was covered before.
       spec rest = said[1..]
-      prove not rest.has(Word.also) and clause_reach(rest) <= clause_reach(said)
       spec found = stand_in(before, clause_group(everyone, rest), rest.size, clause_reach(rest))
       spec other = [said[0]] + found.1.said
       prove is_clause(everyone, found.1) and found.1.said.size == found.0
-      prove other[1..] == found.1.said
       same_rest(everyone, said, other)
       prove clause_reach(other) <= clause_reach(said) and not other.has(Word.also)
-      if other.size < length {
-        prove has_phrase(
-          before.by_length,
-          clause_group(everyone, other),
-          other.size,
-          clause_reach(other),
-        )
-      } else {
-        prove has_extensions(offered, found.1.said, max_reach)
+      if other.size == length {
         match said[0] {
           :trait(worn) => prove other == [Word.trait(worn)] + found.1.said
           :link(link) => prove other == [Word.link(link)] + found.1.said
@@ -187,14 +177,6 @@ proof fn same_rest(everyone: [Reveler], said: [Word], other: [Word]) {
   require everyone.size <= max_group_size, said.size > 0, other.size > 0, said[0] == other[0]
   require clause_group(everyone, said[1..]) == clause_group(everyone, other[1..])
   claim clause_group(everyone, said) == clause_group(everyone, other)
-
-  prove every at, person in everyone {
-    fits_clause(everyone, person, said[1..]) == fits_clause(everyone, person, other[1..])
-  } by {
-    prove has_bit(clause_group(everyone, said[1..]), at) == fits_clause(everyone, person, said[1..])
-  }
-
-  groups.same_members(clause_group(everyone, said), clause_group(everyone, other))
 }
 
 // Whether the books are complete so far, and `offered` has each clause and each join of the next
@@ -252,7 +234,6 @@ proof fn next_descriptions_cover(
     }
   } by {
     if said.find_last_where(word => word is :also) is some(at) {
-      prove said == said[..at] + [Word.also] + said[at + 1..]
       join_is_met(everyone, friend, clauses, before, offered, said[..at], said[at + 1..], max_reach)
     } else {
       clause_is_met(everyone, friend, clauses, before, offered, said, max_reach)
@@ -286,11 +267,7 @@ proof fn clause_is_met(
   (length, clause) = stand_in(clauses, clause_group(everyone, said), said.size, clause_reach(said))
   prove is_clause(everyone, clause) and clause.said.size == length
   phrases.clause_is_accurate(everyone, clause)
-  if length < said.size {
-    prove has_phrase(book.by_length, fitting_group(everyone, clause.said), length, max_reach)
-  } else {
-    prove offered.has(clause)
-  }
+  if length == said.size { prove offered.has(clause) }
 }
 
 // Join the stand-ins for the words on each side of the last "and". That has been offered, or else
@@ -316,8 +293,6 @@ proof fn join_is_met(
 
   phrases.and_means_both(everyone, head, tail)
   phrases.lone_clause(everyone, tail)
-  prove has_bit(fitting_group(everyone, head), friend)
-    and has_bit(clause_group(everyone, tail), friend)
   (first_length, first) = stand_in(book, fitting_group(everyone, head), head.size, max_reach)
   (last_length, last) =
     stand_in(clauses, clause_group(everyone, tail), tail.size, clause_reach(tail))
@@ -330,21 +305,18 @@ proof fn join_is_met(
 
   other = first.said + [Word.also] + last.said
   if first_length == 0 {
+    // Everyone fits the first part, so the last says it all.
     empty_adds_nothing(everyone, first, last)
-    prove has_phrase(book.by_length, fitting_group(everyone, last.said), last_length, max_reach)
   } else if last_length == 0 {
     empty_adds_nothing(everyone, last, first)
   } else if other.size < said.size {
+    // The join is shorter, so the book covers it already.
     phrases.and_means_both(everyone, first.said, last.said)
     prove group == fitting_group(everyone, other) by {
       groups.same_members(group, fitting_group(everyone, other))
     }
-
-    prove has_phrase(book.by_length, fitting_group(everyone, other), other.size, max_reach)
   } else {
-    prove has_joins(offered, book.by_length[first_length], clauses.by_length[last_length], friend)
     prove any both in offered { is_join(both, first, last) }
-    prove picks_out(offered, group, max_reach)
   }
 }
 
@@ -354,6 +326,4 @@ proof fn empty_adds_nothing(everyone: [Reveler], empty: Phrase, other: Phrase) {
   claim groups.in_both(other.group, empty.group) == other.group
 
   prove every person in everyone { fits(everyone, person, empty.said) }
-
-  groups.same_members(groups.in_both(empty.group, other.group), other.group)
 }

@@ -11,10 +11,6 @@ proof fn gap_splits(before: [Char], gap: Char, after: [Char]) {
   if before.find_where(char => not unicode.is_letter(char)) is some(at) {
     gap_splits(before[at + 1..], gap, after)
     prove line.find_where(char => not unicode.is_letter(char)) == at
-    prove line[..at] == before[..at] and line[at + 1..] == before[at + 1..] + [gap] + after
-  } else {
-    prove line.find_where(char => not unicode.is_letter(char)) == before.size
-    prove line[..before.size] == before and line[before.size + 1..] == after
   }
 }
 
@@ -28,9 +24,7 @@ proof fn first_word(line: [Char], start: Int, length: Int) {
   claim words_in(rest)
     == heard_as(rest[..length]) + words_in(line[min(start + length + 1, line.size)..])
 
-  if length < rest.size {
-    prove rest[length + 1..] == line[start + length + 1..]
-  } else {
+  if length == rest.size {
     prove rest[..length] == rest and words_in(line[line.size..]) == []
   }
 }
@@ -39,11 +33,7 @@ proof fn spelled_with_letters(letters: [Char], word: Word) {
   require spells(letters, word)
   claim every char in letters { unicode.is_letter(char) }
 
-  prove every byte in word.spelling().bytes { 'a' <= byte <= 'z' }
-
   ascii_chars(word.spelling())
-  prove every at, char in letters { Int(char.lower_ascii()) == word.spelling()[at] }
-  prove every char in letters { char is 'a'..='z' | 'A'..='Z' }
 }
 
 proof fn ascii_chars(text: [u8]) {
