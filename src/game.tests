@@ -27,3 +27,27 @@ test "each crowd is counted once, as soon as it ends" {
   game.answer("")
   expect game.outcomes() == [:found(2, 80), :gave_up, :found(3, 100)] and game.score() == 180
 }
+
+// Players are told to ask for a carnival by its number, so a change to dealing shouldn't go unseen.
+test "carnival 7 has the crowds that it has always had" {
+  var game = Game.new(7), seen = List<Text>()
+  for level in Level.all {
+    if level != :quay { game.next_crowd() }
+    dealt = game.current.puzzle
+    seen.push("{dealt.friend}: {dealt.answer.map(word => Text(word.spelling())).join(" ")}")
+    game.give_up()
+  }
+
+  expect seen == [
+    "7: blue",
+    "13: green crowned",
+    "22: beside piper crowned",
+    "15: below juggler crowned",
+    "23: short below crowned",
+    "17: below crowned below juggler",
+    "10: above piper beside juggler",
+    "18: crowned above tall beside tall",
+    "22: red beside red beside tall",
+    "21: above and below tall below tall",
+  ]
+}
