@@ -21,6 +21,8 @@
 7. I can see everything that a word can describe, with or without color.
 8. I can win every crowd within the budget by following its advice: with looks alone in the first
    three, with neighbors in the next three, and with the neighbors of neighbors in the last four.
+9. I play each of the ten crowds once, in order. Each earns at most 100 points, and counts once in my
+   score.
 
 ## Other rules
 - Everyone fits an empty description, so the whole crowd is waving when it appears.
@@ -33,5 +35,6 @@
 - Every known word costs the same, including `and`, and a word that's repeated.
 - A description that's over budget still makes people wave, but can't be sent.
 - Each crowd shows how many words its briefest description has, and its budget is two or three more.
+- The answer that's shown is the briefest description, even if it leads farther than the advice does.
 - Giving up on a crowd earns nothing, and the carnival goes on. Nothing is saved between runs.
 - A terminal that's too small shows only a notice, and the game goes on when it's larger.

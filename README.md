@@ -38,23 +38,44 @@ neighbors. The briefest description earns 100 points, and each word more costs 2
 word budget.
 
 ## What's proved
-- The people who wave are exactly those who fit the words that the messenger heard.
-  src/meaning.stet says what it is to fit. Splitting a line into words, and drawing the waves, are
-  only tested.
-- An unknown word leaves what the messenger hears unchanged, so it costs nothing.
-- Sending a description wins exactly when it's within the budget, and fits your friend and nobody
-  else. A win earns the crowd's purse less 20 for each word, which is always more than nothing.
-  Adding up the score is only tested.
-- In a crowd that's meant to need neighbors, or neighbors of neighbors, no description of any length
-  singles out your friend without them.
+src/meaning.stet says what it is to spell a word, to fit a description and to single someone out.
+
+- **Hearing.** The messenger hears exactly the known words in your line, in order and in either
+  case. An unknown word adds nothing, so it costs nothing and doesn't change who waves.
+- **Waving.** The people who wave are exactly those who fit those words, or who fit the answer once
+  you've given up.
+- **Every crowd can be won by following its advice,** within the budget. Looks are enough in the
+  first three, neighbors in the next three, and neighbors of neighbors in the last four. In those
+  last seven your friend has a double, and no description of any length singles them out without
+  leading that far. Following the advice may take more words than the briefest description does.
+- **The briefest is the briefest.** Each crowd's answer singles out your friend in as many words as
+  its level says, and no description does it in fewer.
+- **Winning.** Sending your line wins exactly when its known words are within the budget, and fit
+  your friend and nobody else. Otherwise it costs nothing, and the messenger's reason is true.
+- **Points.** A win earns 100, less 20 for each word beyond the briefest, so it's never over 100 and
+  always more than nothing. It gets the star exactly when nothing is briefer. Giving up earns
+  nothing, and a crowd that has ended can't be changed.
+- **The carnival.** The ten levels are played once each and in order, with one reveler in each
+  place. A crowd has to be won or given up before the next, and the last before the scores. The
+  score is the sum of their points, with each counted once.
+
+### Where the proofs stop
+- They begin at App's methods, such as `describe`, `send` and `move_on`, and end at the state that
+  those leave. Which key calls which, the editing of the line, and all that's drawn are only tested.
+- They're about calls that return. That dealing ends, and that nothing panics, are only tested.
+  Crowds are dealt at random until one suits the level, and it's proved that none that suits is
+  refused.
+- They take how each word is spelled from the code, and a test compares that with the table above.
+  What counts as a letter is the unicode library's decision.
 
 ## What's checked as it runs
-Every crowd has a description within the budget that singles out your friend. Crowds are dealt until
-a search finds one, which is checked on every deal, and it's proved that no crowd is played without
-one. That the dealing ends is only tested.
+None of the rules above relies on a check at run time. Indexes, arithmetic and `require` lines are
+guarded as usual.
 
 ## What's only tested
-- That no description is briefer than the one that the game calls briefest. It's compared with
-  trying every description.
-- The screens and keys, including that everything that a word describes can be seen without color.
+- The screens and keys. Random keys are played beside a plain model of the carnival, and each
+  reveler's place, costume, hearts and arms are read back off the screen, without color.
+- That each crowd shows the right advice, budget and briefest count.
+- That the answer, as it's put into English, can be typed back in at the same cost.
+- That a carnival's number gives the same crowds each time.
 - Two whole carnivals, played through the built program by test/run.stet.
