@@ -20,6 +20,10 @@ test "a word inside a longer one isn't heard" {
   expect heard("bored redé tallest stand re d") == ""
 }
 
+test "an accent that's typed after its letter doesn't split the word" {
+  expect heard("me\u{301}tall blue\u{301}") == ""
+}
+
 test "a digit ends a word, and a plural is unknown" {
   expect heard("red2gold 4tall drummers crown not") == "red gold tall"
 }
