@@ -18,11 +18,19 @@ pub spec fn heard_as(letters: [Char]) -> [Word] {
   [word]
 }
 
-// The known words in a typed line, in order. Anything that isn't a letter ends a word.
+// Whether this ends a word. An accent doesn't, since it's part of the character before it.
+pub spec fn is_gap(char: Char) -> Bool {
+  not unicode.is_letter(char)
+    and unicode.category(char) is not :nonspacing_mark | :spacing_mark | :enclosing_mark
+}
+
+// The known words in a typed line, in order. A word runs from a letter to the next gap.
 pub spec fn words_in(line: [Char]) -> [Word] {
   decreases line.size
 
-  gap = line.find_where(char => not unicode.is_letter(char)) else return heard_as(line)
+  first = line.first() else return []
+  if not unicode.is_letter(first) { return words_in(line[1..]) }
+  gap = line.find_where(char => is_gap(char)) else return heard_as(line)
   heard_as(line[..gap]) + words_in(line[gap + 1..])
 }
 

@@ -1,7 +1,7 @@
 // The messenger's vocabulary, and what the messenger hears in a typed line.
 import unicode
 import ./costume { Trait, traits }
-import ./meaning { heard_as, lowercase, spells, words_in }
+import ./meaning { heard_as, is_gap, lowercase, spells, words_in }
 
 part proofs/words
 
@@ -72,11 +72,11 @@ pub fn hear(line: Str) -> List<Word> {
   said
 }
 
-// Between them, the next three rules decide what's heard in any line, without `words_in`.
+// Between them, the next four rules decide what's heard in any line, without `words_in`.
 
 // No word is dropped, added or moved when two lines are put together, with a gap between them.
 pub proof fn words_are_heard_in_order(before: Str, gap: Char, after: Str, line: Str) {
-  require not unicode.is_letter(gap)
+  require is_gap(gap)
   require line.char_list() == before.char_list() + [gap] + after.char_list()
   claim hear(line) == hear(before) + hear(after)
 
@@ -88,12 +88,21 @@ pub proof fn known_words_are_heard(typed: Str, word: Word) {
   claim hear(typed) == [word]
 
   spelled_with_letters(typed.char_list(), word)
-  prove typed.char_list().find_where(char => not unicode.is_letter(char)) is none
+  prove typed.char_list().find_where(char => is_gap(char)) is none
   prove recognize(typed.char_list()) == word
 }
 
+// This holds whatever accents its letters have.
 pub proof fn unknown_words_are_free(typed: Str) {
-  require every char in typed.char_list() { unicode.is_letter(char) }
+  require every char in typed.char_list() { not is_gap(char) }
+  require typed.char_list().first() is some(first) and unicode.is_letter(first)
   require every word: Word { not spells(typed.char_list(), word) }
   claim hear(typed).is_empty()
+}
+
+// What comes before the first letter is never heard, be it a space, a symbol or a symbol's accent.
+pub proof fn only_letters_begin_words(first: Char, rest: Str, line: Str) {
+  require not unicode.is_letter(first)
+  require line.char_list() == [first] + rest.char_list()
+  claim hear(line) == hear(rest)
 }

@@ -24,6 +24,37 @@ test "an accent that's typed after its letter doesn't split the word" {
   expect heard("me\u{301}tall blue\u{301}") == ""
 }
 
+// Every character that's drawn as part of the one before it, in any script.
+fn accents() -> List<Char> {
+  ranges = unicode.category_ranges("M") else panic("M is a category")
+  var all = List<Char>()
+  for range in ranges.chunks(2) {
+    for code in range[0]..=range[1] { all.push(Char.of(u32(code)) else panic("it's a character")) }
+  }
+
+  all
+}
+
+test "a word with any accent on any of its letters is unknown, and so is one that it's joined to" {
+  spelled = each(vocabulary).spelling()
+  for accent in accents() {
+    for at in 1..=spelled.size { expect heard("{spelled[..at]}{accent}{spelled[at..]}") == "" }
+    expect heard("e{accent}{spelled}") == ""
+  }
+}
+
+test "an accent on a symbol doesn't hide the word after it" {
+  for accent in accents() { expect heard("{accent}tall ♥{accent}red") == "tall red" }
+}
+
+test "it doesn't matter whether a character comes whole or in pieces" {
+  for code in 0..0x30000 {
+    char = Char.of(u32(code)) else continue
+    pieces = unicode.nfd("{char}")
+    if pieces != "{char}" { expect heard("tall{pieces}red") == heard("tall{char}red") }
+  }
+}
+
 test "a digit ends a word, and a plural is unknown" {
   expect heard("red2gold 4tall drummers crown not") == "red gold tall"
 }

@@ -2,15 +2,17 @@
 part of words
 
 proof fn gap_splits(before: [Char], gap: Char, after: [Char]) {
-  require not unicode.is_letter(gap)
+  require is_gap(gap)
   decreases before.size
 
   spec line = before + [gap] + after
   claim words_in(line) == words_in(before) + words_in(after)
 
-  if before.find_where(char => not unicode.is_letter(char)) is some(at) {
+  if before.first() is some(first) and not unicode.is_letter(first) {
+    gap_splits(before[1..], gap, after)
+  } else if before.find_where(char => is_gap(char)) is some(at) {
     gap_splits(before[at + 1..], gap, after)
-    prove line.find_where(char => not unicode.is_letter(char)) == at
+    prove line.find_where(char => is_gap(char)) == at
   }
 }
 
@@ -19,7 +21,12 @@ proof fn first_word(line: [Char], start: Int, length: Int) {
 
   spec rest = line[start..]
 
-  require length == (rest.find_where(char => not unicode.is_letter(char)) else rest.size)
+  require length
+    == if unicode.is_letter(rest[0]) {
+      rest.find_where(char => is_gap(char)) else rest.size
+    } else {
+      0
+    }
 
   claim words_in(rest)
     == heard_as(rest[..length]) + words_in(line[min(start + length + 1, line.size)..])
