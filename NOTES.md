@@ -31,7 +31,8 @@
 - `beside`, `above` or `below` with nothing after it asks for any neighbor there.
 - A chain of neighbors may lead back to someone who was already mentioned, including the friend.
 - A word is a run of letters, in either case, and has to be spelled as it's listed. "Drummers" and
-  "crown" are unknown.
+  "crown" are unknown. So are "blué" and "métall", however the accent is typed. Anything else, such
+  as a digit, a hyphen or an invisible character, comes between words.
 - Every known word costs the same, including `and`, and a word that's repeated.
 - A description that's over budget still makes people wave, but can't be sent.
 - Each crowd shows how many words its briefest description has, and its budget is two or three more.

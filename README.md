@@ -66,7 +66,7 @@ src/meaning.stet says what it is to spell a word, to fit a description and to si
   Crowds are dealt at random until one suits the level, and it's proved that none that suits is
   refused.
 - They take how each word is spelled from the code, and a test compares that with the table above.
-  What counts as a letter is the unicode library's decision.
+  What counts as a letter or an accent is the unicode library's decision.
 
 ## What's checked as it runs
 None of the rules above relies on a check at run time. Indexes, arithmetic and `require` lines are

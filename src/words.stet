@@ -53,6 +53,11 @@ fn recognize(letters: [Char]) -> Word? {
   look_up(spelling)
 }
 
+fn is_letter_or_accent(char: Char) -> Bool {
+  unicode.is_letter(char)
+    or unicode.category(char) is :nonspacing_mark | :spacing_mark | :enclosing_mark
+}
+
 // Only these words are paid for, and only these decide who waves.
 pub fn hear(line: Str) -> List<Word> {
   claim result == words_in(line.char_list())
@@ -62,8 +67,14 @@ pub fn hear(line: Str) -> List<Word> {
   while start < chars.size {
     invariant said + words_in(chars[min(start, chars.size)..]) == words_in(chars)
 
+    // Only a letter begins a word, so an accent on a symbol is passed over with that symbol.
     rest = chars[start..]
-    length = rest.find_where(char => not unicode.is_letter(char)) else rest.size
+    length = if unicode.is_letter(rest[0]) {
+      rest.find_where(char => not is_letter_or_accent(char)) else rest.size
+    } else {
+      0
+    }
+
     proof first_word(chars, start, length)
     if recognize(rest[..length]) is some(word) { said.push(word) }
     start += length + 1
