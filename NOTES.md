@@ -30,6 +30,8 @@
   don't wrap around.
 - `beside`, `above` or `below` with nothing after it asks for any neighbor there.
 - A chain of neighbors may lead back to someone who was already mentioned, including the friend.
+  One neighbor can also be mentioned twice, so one drummer is enough for `beside a drummer and beside
+  a drummer`.
 - A word is a run of letters, in either case, and has to be spelled as it's listed. "Drummers" and
   "crown" are unknown. So are "blué" and "métall", however the accent is typed. Anything else, such
   as a digit, a hyphen or an invisible character, comes between words.

@@ -18,8 +18,8 @@ It needs a UTF-8 terminal of at least 80 by 24. Color helps, but isn't needed.
     tmp/main       # a random carnival
     tmp/main 7     # carnival 7, which has the same crowds each time
 
-Enter sends the description, and Ctrl-U clears it. Esc opens the help, where `g` gives up on a crowd
-and shows its answer, and `q` quits.
+Enter sends the description, and Ctrl-U clears it up to the cursor. Esc opens the help, where `g`
+gives up on a crowd and shows its answer, and `q` quits.
 
 ## The words
 
@@ -33,9 +33,9 @@ So in `beside a drummer above a piper`, it's the drummer who's above a piper. In
 and above a piper`, it's your friend. Any other word is free and ignored, even "not".
 
 There are ten crowds. In the first three, looks are enough. In the next three, someone is dressed
-just like your friend. In the last four, so are their neighbors, and you need the neighbors of
-neighbors. The briefest description earns 100 points, and each word more costs 20, up to the crowd's
-word budget.
+just like your friend. In the last four, all that you can say of your friend's neighbors fits that
+double too, and you need the neighbors of neighbors. The briefest description earns 100 points, and
+each word more costs 20, up to the crowd's word budget.
 
 ## What's proved
 src/meaning.stet says what it is to spell a word, to fit a description and to single someone out.
