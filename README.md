@@ -58,19 +58,20 @@ src/meaning.stet says what it is to spell a word, to fit a description and to si
 - **The carnival.** The ten levels are played once each and in order, with one reveler in each
   place. A crowd has to be won or given up before the next, and the last before the scores. The
   score is the sum of their points, with each counted once.
+- **No slips.** No index, sum or conversion in the game's own code can fail, on any screen.
 
 ### Where the proofs stop
 - They begin at App's methods, such as `describe`, `send` and `move_on`, and end at the state that
   those leave. Which key calls which, the editing of the line, and all that's drawn are only tested.
-- They're about calls that return. That dealing ends, and that nothing panics, are only tested.
-  Crowds are dealt at random until one suits the level, and it's proved that none that suits is
-  refused.
+- They're about calls that return. That dealing ends is only tested. Crowds are dealt at random
+  until one suits the level, and it's proved that none that suits is refused.
+- That the libraries don't panic, and that the one `panic` in src/prose.stet is never reached, are
+  only tested.
 - They take how each word is spelled from the code, and a test compares that with the table above.
   What counts as a letter or an accent is the unicode library's decision.
 
 ## What's checked as it runs
-None of the rules above relies on a check at run time. Indexes, arithmetic and `require` lines are
-guarded as usual.
+None of the rules above relies on a check at run time.
 
 ## What's only tested
 - The screens and keys. Random keys are played beside a plain model of the carnival, and each

@@ -1,6 +1,8 @@
 // describe-your-friend [CARNIVAL]
 //
 // Plays Describe Your Friend on the terminal until the player quits.
+must only panic explicitly
+
 import cli
 import io
 import screen_io { ScreenIo }

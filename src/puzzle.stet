@@ -1,7 +1,7 @@
 // The ten crowds of a carnival, and how each is made.
 import random { Rng }
 import ./costume { Costume, Hat, Height, Mask, Role }
-import ./crowd { Reveler }
+import ./crowd { Reveler, max_columns, max_rows }
 import ./doubles { has_double, is_doubled, takes_reach }
 import ./meaning { can_single_out, singles_out, takes_words }
 import ./search
@@ -68,7 +68,7 @@ pub fn Puzzle.deal(level: Level, edit rng: Rng) -> Puzzle {
 
 // Returns none if this crowd is too easy or too hard for the level.
 pub fn Puzzle.of(level: Level, take everyone: List<Reveler>, friend: Size) -> Puzzle? {
-  require friend < everyone.size
+  require friend < everyone.size <= max_rows * max_columns
   claim if result is some(made) {
     made.level == level and made.everyone == old everyone and made.friend == friend
   }
@@ -142,4 +142,8 @@ fn wardrobe(count: Size, edit rng: Rng) -> List<Costume> {
   costumes
 }
 
-fn pick<T: Copy>(choices: [T], edit rng: Rng) -> T { choices[rng.below(choices.size)] }
+fn pick<T: Copy>(choices: [T], edit rng: Rng) -> T {
+  require choices.size > 0
+
+  choices[rng.below(choices.size)]
+}

@@ -27,7 +27,7 @@ table backdrop(is_friend: Bool, is_waving: Bool, is_even_row: Bool) -> Color {
 
 // Returns where to start something so that it's in the middle of `room`. Just after a resize, the
 // view runs once with its old margins, so there may be too little room. That pass isn't shown.
-pub fn centered(size: Int, room: Size) -> Size { max(room - size, 0) / 2 }
+pub fn centered(size: Size, room: Size) -> Size { max(room - size, 0) / 2 }
 
 // `is_offbeat` changes as time passes, which makes the arms move.
 pub fn draw_crowd(edit frame: Frame, played: Round, is_offbeat: Bool) {
