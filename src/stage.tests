@@ -1,5 +1,6 @@
 import random
 import ./puzzle { Level, Puzzle }
+import ./costume
 
 // Returns the rows of a screen, as lists of cells.
 fn cells(frame: Frame) -> List<List<Char>> {
@@ -49,6 +50,21 @@ test "the whole vocabulary fits beside the crowd" (word: Word) {
   expect frame.text().lines().any(line => line.trim_end().ends_with(" {word.spelling()}"))
 }
 
+test "each word has the right picture" {
+  var frame = Frame.new((width - crowd_width, crowd_height))
+  draw_vocabulary(edit frame, [])
+  listed = frame.text().replace("│", "").words().list().join(" ")
+  expect listed.starts_with("█ tall ▄ short WWW crowned (_) horned _/~ plumed ")
+  expect listed.ends_with(" [X] drummer o°o juggler -=♪ piper ← → beside ↑ above ↓ below + and")
+}
+
+test "just the words that were said stand out in the vocabulary" (said: List<Word>) {
+  var frame = Frame.new((width - crowd_width, crowd_height))
+  draw_vocabulary(edit frame, said)
+  lit = frame.runs().flat_map(runs => runs.filter(run => run.style == palette.accent))
+  expect Set.of(lit.map(run => run.text)) == Set.of(said.map(word => Text(word.spelling())))
+}
+
 // Returns a figure's runs as a terminal with only 16 colors shows them.
 fn in_16_colors(drawn: Frame) -> List<Run> {
   var pane = tui.Pane.new(figure.width * figure.height, 1, 0)
@@ -77,4 +93,23 @@ test "with 16 colors, no part of a figure vanishes or takes on another mask's co
       expect runs.filter(run => mask_colors.has(run.style.color)).map(run => run.text) == ["(", ")"]
     }
   }
+}
+
+table bright(mask: costume.Mask) -> Color {
+  :red   => :numbered(9)
+  :green => :numbered(10)
+  :gold  => :numbered(11)
+  :blue  => :numbered(12)
+}
+
+test "a mask is the color that its word says" (person: Reveler) {
+  runs = in_16_colors(draw_reveler(person, each(false, true), each(false, true), false))
+  face = runs.first_where(run => run.text.contains(".")) else panic("there's no face")
+  expect face.style.background == bright(person.costume.mask)
+  expect runs.any(run => run.text == "(" and run.style.color == bright(person.costume.mask))
+}
+
+test "a stranger is lit up just when they wave" (person: Reveler, is_waving: Bool) {
+  runs = in_16_colors(draw_reveler(person, false, is_waving, false))
+  expect (runs[0].style.background != :black) == is_waving
 }
