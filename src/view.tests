@@ -188,8 +188,10 @@ test "the scores list every crowd, and n starts a new carnival" {
   expect screen.contains("Midnight gave up 6 0 You scored 180 of 1000.")
   expect screen.contains("carnival 7.") and not screen.contains("…")
 
+  Random.below.answer_next(22)
   fresh = player.press("n")
   expect fresh.contains("Crowd 1 of 10") and fresh.contains("Score 0")
+  expect player.state.game == App.new(22).game
 }
 
 // What a player should see of this crowd after these words.
@@ -313,8 +315,38 @@ fn Model.check(self, screen: Str, dealt: Puzzle) {
       expect screen.contains("Found in") == (@ending == :won)
       said = if @ending == :gave_up { dealt.answer } else { words.hear(@line) }
       expect look_at(screen) == sight_of(dealt, said)
+      if @ending is none { check_remarks(screen, dealt, said.size) }
     }
   }
+}
+
+// What's written under the crowd has to agree with the arms that can be seen.
+fn check_remarks(screen: Str, dealt: Puzzle, used: Size) {
+  seen = look_at(screen)
+  raised = seen.waving.count(is_waving => is_waving)
+  remark: Text = if used > dealt.level.budget {
+    "more words than the budget allows"
+  } else if seen.waving == seen.has_hearts {
+    "Only your friend is waving!"
+  } else if raised == 0 {
+    "Nobody is waving."
+  } else if seen.waving[dealt.friend] {
+    "along with {raised - 1} other"
+  } else {
+    "Your friend isn't waving."
+  }
+
+  expect screen.contains(remark) and screen.contains("Words {used} of {dealt.level.budget} ")
+
+  left = 100 - 20 * (used - dealt.answer.size)
+  expect screen.contains(" - {used}×20 = {left} ") == (used <= dealt.level.budget)
+}
+
+test "the remarks under the crowd are right for each count of words and of wavers" {
+  var player = Player()
+  line = each("", "blue", "red", "red blue", "blue ".repeat(4), "blue ".repeat(5))
+  screen = player.press(line)
+  check_remarks(screen, player.state.game.current.puzzle, words.hear(line).size)
 }
 
 type Step = say(words.Word) | mumble | erase | clear | enter | escape | letter_g | answer | pad

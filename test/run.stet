@@ -71,6 +71,7 @@ fn main() {
     }
 
     player.press("\r", until: "You scored 0 of 1000")
+    player.press("", until: "ask for carnival 2027.")
   })
 
   with_game((edit player) => {
