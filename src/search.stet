@@ -37,11 +37,13 @@ pub fn briefest(
   for length in 0..=max_words {
     invariant clauses.by_length.size == length and descriptions.by_length.size == length
 
-    // The books hold only true phrases, and stand in for every phrase of fewer words than this.
+    // The books hold only true phrases.
     invariant lists_clauses(everyone, clauses, max_reach)
-    invariant lists_descriptions(everyone, descriptions, max_reach)
+      and lists_descriptions(everyone, descriptions, max_reach)
+
+    // They stand in for every phrase of fewer words than this.
     invariant covers_clauses(everyone, clauses, max_reach)
-    invariant covers_descriptions(everyone, friend, descriptions, max_reach)
+      and covers_descriptions(everyone, friend, descriptions, max_reach)
 
     // None of those singles out the friend.
     invariant every said: List<Word> {

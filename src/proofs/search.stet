@@ -158,7 +158,6 @@ proof fn next_clauses_cover(
       spec other = [said[0]] + found.1.said
       prove is_clause(everyone, found.1) and found.1.said.size == found.0
       same_rest(everyone, said, other)
-      prove clause_reach(other) <= clause_reach(said) and not other.has(Word.also)
       if other.size == length {
         match said[0] {
           :trait(worn) => prove other == [Word.trait(worn)] + found.1.said

@@ -30,10 +30,6 @@ proof fn first_word(line: [Char], start: Int, length: Int) {
 
   claim words_in(rest)
     == heard_as(rest[..length]) + words_in(line[min(start + length + 1, line.size)..])
-
-  if length == rest.size {
-    prove rest[..length] == rest and words_in(line[line.size..]) == []
-  }
 }
 
 proof fn spelled_with_letters(letters: [Char], word: Word) {
