@@ -7,8 +7,12 @@
 - **Is "mask" a word?** Everyone wears one, so it says nothing. It's unknown to the messenger, like
   "a", and so "tall red mask beside a drummer" costs four words.
 - **Should following a crowd's advice be enough for 100 points?** Here it's enough to win within the
-  budget. The briefest description often leads farther than the advice does, as in over half of the
-  last crowds. Dealing those again would change nearly every numbered carnival.
+  budget. The best that it can earn is 20 to 60 points less in about 45% of the sixth and tenth
+  crowds, and in 1% to 28% of each other crowd after the first. Dealing those again would change most
+  numbered carnivals.
+- **Should "not" and "and" be read as in English?** Here "not red" makes the red masks wave, since
+  "not" is unknown. In "beside a drummer and a piper" it's your friend who's the piper. The screen
+  says what the messenger heard. Reading them otherwise would change the answers and the crowds.
 
 ## Rules that must always hold
 1. The people who wave are exactly those who fit my description.
@@ -37,7 +41,10 @@
   as a digit, a hyphen or an invisible character, comes between words.
 - Every known word costs the same, including `and`, and a word that's repeated.
 - A description that's over budget still makes people wave, but can't be sent.
+- What the messenger hears is shown on two lines, and any more is cut off with "…", as it is for a
+  chain of seven or so neighbors. All of the description still counts.
 - Each crowd shows how many words its briefest description has, and its budget is two or three more.
 - The answer that's shown is the briefest description, even if it leads farther than the advice does.
 - Giving up on a crowd earns nothing, and the carnival goes on. Nothing is saved between runs.
-- A terminal that's too small shows only a notice, and the game goes on when it's larger.
+- A terminal that's too small shows only a notice and ignores what's typed, and the game goes on
+  when it's larger.

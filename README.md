@@ -76,7 +76,9 @@ None of the rules above relies on a check at run time.
 ## What's only tested
 - The screens and keys. Random keys are played beside a plain model of the carnival, and each
   reveler's place, costume, hearts and arms are read back off the screen, without color.
-- That each crowd shows the right advice, budget and briefest count.
+- That each crowd shows the right advice, budget and briefest count, and that the remarks and the
+  purse under it agree with the arms and the words.
+- That each mask is the color that its word says.
 - That the answer, as it's put into English, can be typed back in at the same cost.
 - That a carnival's number gives the same crowds each time.
 - Two whole carnivals, played through the built program by test/run.stet.
