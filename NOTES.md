@@ -1,18 +1,7 @@
 # Notes
 
 ## Open questions about the spec
-- **When do words cost points?** The spec doesn't say whether a description that fails is paid for.
-  Here the crowd waves as you type, trying is free, and you pay for the description that finds your
-  friend.
-- **Is "mask" a word?** Everyone wears one, so it says nothing. It's unknown to the messenger, like
-  "a", and so "tall red mask beside a drummer" costs four words.
-- **Should following a crowd's advice be enough for 100 points?** Here it's enough to win within the
-  budget. The best that it can earn is 20 to 60 points less in about 45% of the sixth and tenth
-  crowds, and in 1% to 28% of each other crowd after the first. Dealing those again would change most
-  numbered carnivals.
-- **Should "not" and "and" be read as in English?** Here "not red" makes the red masks wave, since
-  "not" is unknown. In "beside a drummer and a piper" it's your friend who's the piper. The screen
-  says what the messenger heard. Reading them otherwise would change the answers and the crowds.
+None.
 
 ## Rules that must always hold
 1. The people who wave are exactly those who fit my description.
@@ -23,12 +12,23 @@
 5. In the later crowds, my friend can be identified only through the neighbors of neighbors.
 6. When the game tells me how brief a description can be, there's none briefer.
 7. I can see everything that a word can describe, with or without color.
-8. I can win every crowd within the budget by following its advice: with looks alone in the first
+8. In every crowd, I can earn 100 points by following its advice: with looks alone in the first
    three, with neighbors in the next three, and with the neighbors of neighbors in the last four.
 9. I play each of the ten crowds once, in order. Each earns at most 100 points, and counts once in my
    score.
+10. An answer that the game shows me follows that crowd's advice, and singles out my friend in the
+    briefest count.
 
 ## Other rules
+- A description follows the advice when it leads no farther than its crowd calls for. Each `beside`,
+  `above` or `below` leads one step farther, and each `and` goes back to my friend.
+- The advice is only advice. A description that leads farther is heard, makes people wave, and wins
+  and earns by its number of words. "Briefest" is the least over all descriptions, however far they
+  lead.
+- Trying is free. I pay only for the description that finds my friend.
+- "mask" is an unknown word, and so is free: "tall red mask beside a drummer" costs four words.
+- `and` always goes back to my friend, so in "beside a drummer and a piper" my friend is the piper.
+- "not" is an unknown word, so "not red" makes the red masks wave.
 - Everyone fits an empty description, so the whole crowd is waving when it appears.
 - A neighbor is one place to the left, to the right, up or down. There are no diagonals, and rows
   don't wrap around.
@@ -44,7 +44,6 @@
 - What the messenger hears is shown on two lines, and any more is cut off with "…", as it is for a
   chain of seven or so neighbors. All of the description still counts.
 - Each crowd shows how many words its briefest description has, and its budget is two or three more.
-- The answer that's shown is the briefest description, even if it leads farther than the advice does.
 - Giving up on a crowd earns nothing, and the carnival goes on. Nothing is saved between runs.
 - A terminal that's too small shows only a notice and ignores what's typed, and the game goes on
   when it's larger.
