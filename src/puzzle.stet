@@ -3,7 +3,7 @@ import random { Rng }
 import ./costume { Costume, Hat, Height, Mask, Role }
 import ./crowd { Reveler, max_columns, max_rows }
 import ./doubles { has_double, is_doubled, takes_reach }
-import ./meaning { can_single_out, singles_out, takes_words }
+import ./meaning { can_single_out, reach, singles_out, takes_words }
 import ./search
 import ./words { Word }
 
@@ -42,10 +42,10 @@ pub type Puzzle {
   claim singles_out(@everyone, @friend, @answer) and @answer.size <= @level.budget
   // The answer is as brief as the level says, and there's none briefer.
   claim @answer.size == @level.briefest and takes_words(@everyone, @friend, @level.briefest)
-  // The advice is good. It's necessary to lead as many neighbors away as the level says, and that's
-  // enough to win.
+  // The advice is good. It's necessary to lead as many neighbors away as the level says, and the
+  // answer leads no farther.
   claim takes_reach(@everyone, @friend, @level.reach)
-  claim can_single_out(@everyone, @friend, @level.budget, @level.reach)
+  claim reach(@answer) <= @level.reach
   // If the advice speaks of a double, there is one.
   claim @level.reach == 0 or is_doubled(@everyone, @friend, @level.reach - 1)
 
@@ -76,21 +76,20 @@ pub fn Puzzle.of(level: Level, take everyone: List<Reveler>, friend: Size) -> Pu
   // No crowd that suits the level is refused.
   claim if (level.reach == 0 or is_doubled(old everyone, friend, level.reach - 1))
       and takes_words(old everyone, friend, level.briefest)
-      and can_single_out(old everyone, friend, level.briefest, level.briefest)
-      and can_single_out(old everyone, friend, level.budget, level.reach) {
+      and can_single_out(old everyone, friend, level.briefest, level.reach) {
     result is not none
   }
 
   if level.reach > 0 and not has_double(everyone, friend, level.reach - 1) { return none }
   if has_double(everyone, friend, level.reach) { return none }
 
-  // The briefest description may lead as far as it likes, which is at most a neighbor for each
-  // word.
-  answer = try search.briefest(everyone, friend, level.briefest, max_reach: level.briefest)
+  // The answer follows the level's advice.
+  answer = try search.briefest(everyone, friend, level.briefest, level.reach)
   if answer.size != level.briefest { return none }
 
-  // The level's advice has to be good too, though following it may take more words.
-  if search.briefest(everyone, friend, level.budget, level.reach) is none { return none }
+  // Nothing may be briefer, however far it leads, which is at most a neighbor for each word.
+  fewer = level.briefest - 1
+  if search.briefest(everyone, friend, fewer, max_reach: fewer) is not none { return none }
 
   Puzzle { level, everyone, friend, answer }
 }

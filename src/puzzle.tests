@@ -46,6 +46,15 @@ test "a crowd that's too easy or too hard is refused" {
   expect Puzzle.of(:market, everyone, 1) is none  // There's a lookalike.
 }
 
+test "a crowd is refused if it's briefer to lead farther than the advice" {
+  // Looks alone take three words, and "above green" takes two.
+  front_row = "tall red piper, tall red, tall piper, red piper"
+  everyone = crowd_of([front_row, "green, , , "])
+  expect Puzzle.of(:market, everyone, 0) is none  // The advice wouldn't earn 100.
+  expect Puzzle.of(:bridge, everyone, 0) is none  // "Briefest 3" wouldn't be true.
+  expect Puzzle.of(:bridge, crowd_of([front_row, ", , , "]), 0) is not none
+}
+
 test "the seed decides the crowd" {
   expect dealt(:opera, 1).everyone == dealt(:opera, 1).everyone
   expect dealt(:opera, 1).everyone != dealt(:opera, 2).everyone
@@ -67,16 +76,14 @@ test "no description of a dealt friend is briefer than the level says" {
   expect can_finish(made, [], made.level.briefest)
 }
 
-// Whether a description that leads just as far as the level advises wins within the budget.
+// Whether the answer leads just as far as the level advises, and wins in the briefest count.
 fn advice_wins(made: Puzzle) -> Bool {
-  level = made.level
-  said = search.briefest(made.everyone, made.friend, level.budget, level.reach) else return false
-  crowd.only_friend_waves(made.everyone, made.friend, said)
-    and said.size <= level.budget
-    and reach_of(said) == level.reach
+  crowd.only_friend_waves(made.everyone, made.friend, made.answer)
+    and made.answer.size == made.level.briefest
+    and reach_of(made.answer) == made.level.reach
 }
 
-test "every crowd can be won by following its advice" (level: Level, seed: u32) {
+test "every crowd's answer follows its advice, in the briefest count" (level: Level, seed: u32) {
   expect advice_wins(dealt(level, seed))
 }
 
