@@ -1,5 +1,6 @@
 import random
 import ./crowd
+import ./helpers { reach_of }
 import ./puzzle { Puzzle }
 
 fn retold(line: Str) -> Text { tell(words.hear(line)) }
@@ -19,10 +20,10 @@ test "a person who isn't described is someone" {
   expect retold("and") == "someone, and is someone"
 }
 
-test "typing it back in costs the same, and the same people wave" (said: List<Word>) {
+test "typing it back in costs the same, leads as far, and the same people wave" (said: List<Word>) {
   var rng = random.new(1)
   everyone = Puzzle.deal(:opera, edit rng).everyone
   again = words.hear(tell(said))
-  expect again.size == said.size
+  expect again.size == said.size and reach_of(again) == reach_of(said)
   expect crowd.wavers(everyone, again) == crowd.wavers(everyone, said)
 }

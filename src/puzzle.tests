@@ -76,6 +76,11 @@ test "no description of a dealt friend is briefer than the level says" {
   expect can_finish(made, [], made.level.briefest)
 }
 
+test "no three words of any kind single out the friend in carnival 7's sixth crowd" {
+  var rng = random.stream(7, Int(Level.opera))
+  expect not can_finish(Puzzle.deal(:opera, edit rng), [], 3)
+}
+
 // Whether the answer leads just as far as the level advises, and wins in the briefest count.
 fn advice_wins(made: Puzzle) -> Bool {
   crowd.only_friend_waves(made.everyone, made.friend, made.answer)

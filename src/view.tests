@@ -1,6 +1,7 @@
 // A Session runs the view with no terminal.
 import random
 import ./crowd
+import ./helpers { reach_of }
 import ./onlooker { Sight, look_at }
 import ./prose
 import ./puzzle { Level, Puzzle }
@@ -93,7 +94,7 @@ test "every crowd fits on the smallest screen, and can be won" {
   expect player.press("").contains("You scored 1000 of 1000")
 }
 
-test "following the advice on the screen wins every crowd of carnival 22" {
+test "following the advice on the screen earns 100 in every crowd of carnival 22" {
   var player = Player { state: App.new(22), session: ui.Session.new((80, 24)) }
   advice = [
     "Describe the reveler with",
@@ -109,7 +110,8 @@ test "following the advice on the screen wins every crowd of carnival 22" {
 
     said =
       search.briefest(dealt.everyone, dealt.friend, budget, reach) else panic("it can't be won")
-    expect player.press("{prose.tell(said)}\r").contains("Found in {said.size} word")
+    won = player.press("{prose.tell(said)}\r")
+    expect won.contains("Found in {said.size} word") and won.contains("for 100 points")
   }
 }
 
@@ -192,6 +194,84 @@ test "the scores list every crowd, and n starts a new carnival" {
   fresh = player.press("n")
   expect fresh.contains("Crowd 1 of 10") and fresh.contains("Score 0")
   expect player.state.game == App.new(22).game
+}
+
+// Gives up on each crowd before this one, which is counted from 1.
+fn Player.at_crowd(carnival: u32, number: Int) -> Player {
+  var player = Player { state: App.new(carnival), session: ui.Session.new((80, 24)) }
+  _ = player.press("\r")
+  for _ in 1..number {
+    _ = player.give_up()
+    _ = player.press("\r")
+  }
+
+  player
+}
+
+fn answer_on(screen: Str) -> Text {
+  shown = screen.words().list().join(" ")
+  (_, some(rest)) = shown.cut_text("your friend is: ") else panic("there's no answer in {shown}")
+  rest.cut('.').0
+}
+
+test "these crowds once docked points for following the advice" {
+  (carnival, number, briefest, reach) = each((7, 3, 3, 0), (7, 6, 4, 1), (3, 10, 6, 2))
+  var player = Player.at_crowd(u32(carnival), number)
+  expect player.press("").contains("Briefest {briefest} ")
+
+  answer = answer_on(Player.at_crowd(u32(carnival), number).give_up())
+  expect reach_of(words.hear(answer)) == reach
+
+  screen = player.press("{answer}\r")
+  expect screen.contains("Found in {briefest} words, for 100 points!") and screen.contains("★")
+}
+
+test "the answer in carnival 1's third crowd is about looks alone, however the crowd ends" {
+  screen = Player.at_crowd(1, 3).give_up()
+  answer = answer_on(screen)
+  said = words.hear(answer)
+  expect said.size == 3 and reach_of(said) == 0
+  expect look_at(screen).waving == look_at(screen).has_hearts
+  expect answer_on(Player.at_crowd(1, 3).press("{answer} and\r")) == answer
+}
+
+test "in carnivals 1 to 40, the answers that are shown follow the advice and score 1000" {
+  carnival = u32(each(1..=40))
+  var learner = Player.at_crowd(carnival, 1), player = Player.at_crowd(carnival, 1)
+  var counts = List<Int>(), reaches = List<Int>()
+  for _ in Level.all {
+    answer = answer_on(learner.give_up())
+    _ = learner.press("\r")
+    counts.push(words.hear(answer).size)
+    reaches.push(reach_of(words.hear(answer)))
+    expect player.press("{answer}\r").contains("★")
+    _ = player.press("\r")
+  }
+
+  expect counts == [1, 2, 3, 3, 3, 4, 4, 5, 5, 6] and reaches == [0, 0, 0, 1, 1, 1, 2, 2, 2, 2]
+  expect player.press("").contains("You scored 1000 of 1000")
+}
+
+test "leading farther than the advice still wins, and earns by its words" (carnival: u32) {
+  answer = answer_on(Player.at_crowd(carnival, 1).give_up())
+  screen = Player.at_crowd(carnival, 1).press("{answer} beside\r")
+  expect screen.contains("Found in 2 words, for 80 points!")
+}
+
+test "'not' and 'mask' are free, and 'and' goes back to the friend" (carnival: u32, level: Level) {
+  var player = Player.at_crowd(carnival, Int(level) + 1)
+  var screen = player.press("not red mask")
+  everyone = look_at(screen).everyone
+  expect screen.contains("Words 1 of")
+  expect look_at(screen).waving == everyone.map(person => person.costume.mask is :red)
+
+  drummers = everyone.filter(person => person.costume.role is :drummer)
+  screen = player.press("\x15beside a drummer and a piper")
+  expect screen.contains("Words 4 of")
+  expect look_at(screen).waving == everyone.map(
+    person => person.costume.role is :piper
+      and drummers.any(near => near.row == person.row and (near.column - person.column).abs() == 1)
+  )
 }
 
 // What a player should see of this crowd after these words.
