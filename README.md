@@ -35,7 +35,8 @@ and above a piper`, it's your friend. Any other word is free and ignored, even "
 There are ten crowds. In the first three, looks are enough. In the next three, someone is dressed
 just like your friend. In the last four, all that you can say of your friend's neighbors fits that
 double too, and you need the neighbors of neighbors. The briefest description earns 100 points, and
-each word more costs 20, up to the crowd's word budget.
+each word more costs 20, up to the crowd's word budget. Following a crowd's advice is always enough
+for 100, though a description may lead as far as you like.
 
 ## What's proved
 src/meaning.stet says what it is to spell a word, to fit a description and to single someone out.
@@ -44,12 +45,12 @@ src/meaning.stet says what it is to spell a word, to fit a description and to si
   case. An unknown word adds nothing, so it costs nothing and doesn't change who waves.
 - **Waving.** The people who wave are exactly those who fit those words, or who fit the answer once
   you've given up.
-- **Every crowd can be won by following its advice,** within the budget. Looks are enough in the
-  first three, neighbors in the next three, and neighbors of neighbors in the last four. In those
-  last seven your friend has a double, and no description of any length singles them out without
-  leading that far. Following the advice may take more words than the briefest description does.
+- **Following the advice is enough for 100 points.** Each crowd's answer uses looks alone in the
+  first three, leads no farther than neighbors in the next three, and no farther than neighbors of
+  neighbors in the last four. Sending its words earns 100 and the star. In those last seven your
+  friend has a double, and no description of any length singles them out without leading that far.
 - **The briefest is the briefest.** Each crowd's answer singles out your friend in as many words as
-  its level says, and no description does it in fewer.
+  its level says, and no description does it in fewer, however far it leads.
 - **Winning.** Sending your line wins exactly when its known words are within the budget, and fit
   your friend and nobody else. Otherwise it costs nothing, and the messenger's reason is true.
 - **Points.** A win earns 100, less 20 for each word beyond the briefest, so it's never over 100 and
@@ -79,6 +80,7 @@ None of the rules above relies on a check at run time.
 - That each crowd shows the right advice, budget and briefest count, and that the remarks and the
   purse under it agree with the arms and the words.
 - That each mask is the color that its word says.
-- That the answer, as it's put into English, can be typed back in at the same cost.
+- That the screen shows the answer, and that as it's put into English it leads just as far and can
+  be typed back in at the same cost. That's played for every crowd of carnivals 1 to 40.
 - That a carnival's number gives the same crowds each time.
 - Two whole carnivals, played through the built program by test/run.stet.

@@ -96,6 +96,18 @@ pub spec fn is_given_up(before: Round, after: Round) -> Bool {
   after.puzzle == before.puzzle and after.outcome == :gave_up
 }
 
+// Following the advice costs nothing. The answer follows it, and a line in which the messenger
+// hears the answer earns 100 points and the star.
+pub proof fn advice_earns_100(before: Round, after: Round) {
+  spec dealt = before.puzzle
+
+  require before.outcome is none, words_in(before.line.char_list()) == dealt.answer
+  require is_sent(before, after)
+
+  claim meaning.reach(dealt.answer) <= dealt.level.reach
+  claim after.outcome is some(ended) and ended.points() == 100 and ended.is_briefest()
+}
+
 pub fn Round.new(take dealt: Puzzle) -> Round {
   claim is_fresh(result) and result.said.is_empty() and result.puzzle == old dealt
 
