@@ -9,8 +9,10 @@ None.
 3. Unknown words cost nothing, and don't change who waves.
 4. I win a crowd exactly when I send a description within the budget that fits my friend and nobody
    else. More words never earn more points.
-5. In the later crowds, my friend can be identified only through the neighbors of neighbors.
-6. When the game tells me how brief a description can be, there's none briefer.
+5. In the later crowds, my friend can be identified only through the neighbors of neighbors,
+   whichever words I use.
+6. When the game tells me how brief a description can be, there's none briefer, whichever words it
+   uses.
 7. I can see everything that a word can describe, with or without color.
 8. In every crowd, I can earn 100 points by following its advice: with looks alone in the first
    three, with neighbors in the next three, and with the neighbors of neighbors in the last four.
@@ -18,21 +20,28 @@ None.
    score.
 10. An answer that the game shows me follows that crowd's advice, and singles out my friend in the
     briefest count.
+11. If my description is a single look, or starts with a neighbor word and has no `and`, then putting
+    `not` in front makes exactly the other people wave.
 
 ## Other rules
-- A description follows the advice when it leads no farther than its crowd calls for. Each `beside`,
-  `above` or `below` leads one step farther, and each `and` goes back to my friend.
+- A description follows the advice when it leads no farther than its crowd calls for. Each neighbor
+  word (`beside`, `left`, `right`, `above` or `below`) leads one step farther, `not` leads none, and
+  each `and` goes back to my friend.
 - The advice is only advice. A description that leads farther is heard, makes people wave, and wins
   and earns by its number of words. "Briefest" is the least over all descriptions, however far they
   lead.
 - Trying is free. I pay only for the description that finds my friend.
 - "mask" is an unknown word, and so is free: "tall red mask beside a drummer" costs four words.
 - `and` always goes back to my friend, so in "beside a drummer and a piper" my friend is the piper.
-- "not" is an unknown word, so "not red" makes the red masks wave.
+- Someone "left of a drummer" stands one place to that drummer's left, as I see the screen.
+- Before a look, `not` denies that one look, of whoever is being described there. Before a neighbor
+  word, it denies everything from there to the next `and`, so someone with no neighbor there fits.
+- Two `not`s in a row cancel. One that's last, or just before `and`, denies nothing. All are paid for.
+- "or", "no" and "isn't" are unknown words, so "isn't red" makes the red masks wave.
 - Everyone fits an empty description, so the whole crowd is waving when it appears.
 - A neighbor is one place to the left, to the right, up or down. There are no diagonals, and rows
   don't wrap around.
-- `beside`, `above` or `below` with nothing after it asks for any neighbor there.
+- A neighbor word with nothing after it asks for any neighbor there.
 - A chain of neighbors may lead back to someone who was already mentioned, including the friend.
   One neighbor can also be mentioned twice, so one drummer is enough for `beside a drummer and beside
   a drummer`.
