@@ -18,6 +18,8 @@ pub fn Reveler.is_placed(self, link: Link, other: Reveler) -> Bool {
   offset = (other.row - @row, other.column - @column)
   match link {
     :beside => offset == (0, -1) or offset == (0, 1)
+    :left => offset == (0, 1)
+    :right => offset == (0, -1)
     :above => offset == (1, 0)
     :below => offset == (-1, 0)
   }

@@ -30,6 +30,13 @@ test "above and below are as on the screen" {
   expect waves("below green") == ".... .... W..."
 }
 
+test "left and right are as on the screen, and don't wrap around" {
+  expect waves("left of a drummer") == "W... ..W. .W.."
+  expect waves("right of a drummer") == "..W. .... ...W"
+  expect waves("left") == "WWW. WWW. WWW."
+  expect waves("right") == ".WWW .WWW .WWW"
+}
+
 test "beside doesn't wrap around, or reach diagonally" {
   expect waves("beside green") == ".... .W.. ...."
 }

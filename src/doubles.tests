@@ -10,15 +10,19 @@ test "a lookalike with other neighbors passes only at a glance" {
 }
 
 test "a lookalike with the same neighbors passes until their neighbors differ" {
-  everyone = crowd_of(["red, gold, green, blue, gold, red"])
-  expect has_double(everyone, 0, 1) and not has_double(everyone, 0, 2)
+  everyone = crowd_of(["blue, red, gold, green, blue, red, gold, blue"])
+  expect has_double(everyone, 1, 1) and not has_double(everyone, 1, 2)
 }
 
 test "a neighbor above is no match for one below" {
   expect not has_double(crowd_of(["red", "gold", "red"]), 0, 1)
 }
 
+test "a neighbor on the left is no match for one on the right" {
+  expect not has_double(crowd_of(["green, red, gold, red, green"]), 1, 1)
+}
+
 test "a double may have more neighbors than the friend, but not fewer" {
-  everyone = crowd_of(["red, gold, red, green"])
+  everyone = crowd_of(["red, gold, red, gold"])
   expect has_double(everyone, 0, 1) and not has_double(everyone, 2, 1)
 }

@@ -42,12 +42,12 @@ test "carnival 7 has the same crowds each time" {
     "7: blue",
     "13: green crowned",
     "22: drummer blue horned",
-    "15: below juggler crowned",
+    "15: juggler left short",
     "23: short below crowned",
-    "17: crowned beside juggler crowned",
-    "10: above piper beside juggler",
-    "18: crowned above tall beside tall",
-    "22: red beside red beside tall",
-    "21: above and below tall below tall",
+    "17: drummer blue right horned",
+    "10: below blue left plumed",
+    "18: right blue above drummer crowned",
+    "22: red right short beside tall",
+    "31: piper plumed below horned right horned",
   ]
 }

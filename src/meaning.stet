@@ -41,10 +41,12 @@ pub spec fn shows(person: Reveler, wanted: Trait) -> Bool {
     or wanted == :role(person.costume.role)
 }
 
-// Row 0 is at the top of the screen.
+// Row 0 is at the top of the screen, and column 0 is at its left.
 pub spec fn stands(person: Reveler, link: Link, other: Reveler) -> Bool {
   match link {
     :beside => person.row == other.row and (person.column - other.column).abs() == 1
+    :left => person.row == other.row and person.column + 1 == other.column
+    :right => person.row == other.row and person.column == other.column + 1
     :above => person.column == other.column and person.row + 1 == other.row
     :below => person.column == other.column and person.row == other.row + 1
   }

@@ -91,7 +91,7 @@ fn example(level: Level) -> Text {
 fn advice(level: Level) -> Text {
   match level.reach {
     0 => "Describe the reveler with the ♥ hearts, in the words on the right. Any other word is free, and ignored."
-    1 => "Someone else is dressed just like your friend. Say who your friend is beside, above or below."
+    1 => "Someone else is dressed just like your friend. Say who your friend is beside, left of, right of, above or below."
     else => "All that you can say of your friend and their neighbors fits a double too. Describe a neighbor's neighbor."
   }
 }

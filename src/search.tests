@@ -17,15 +17,13 @@ test "a lookalike takes a neighbor" {
   expect briefest_in(["red, gold, gold, red, green"], 3) == "beside green"
 }
 
-test "mirror images can't be told apart" { expect briefest_in(["red, gold, red"], 0) == "(none)" }
+test "mirror images are told apart by a side" {
+  expect briefest_in(["red, gold, red"], 0) == "left gold"
+  expect briefest_in(["red, gold, red"], 2) == "right gold"
+}
 
 test "two neighbors are joined by and" {
-  rows = [
-    "red, red, gold, red, red, red, red",
-    "red, red, red, red, red, red, red",
-    "red, green, red, red, red, green, red",
-  ]
-  expect briefest_in(rows, 1) == "beside gold and above above green"
+  expect briefest_in(["red, red, red"], 1) == "right and left"
 }
 
 test "nothing longer than the limit is returned" {
@@ -34,10 +32,10 @@ test "nothing longer than the limit is returned" {
 }
 
 test "nothing that leads farther than the limit is returned" {
-  rows = ["red, red, gold, red, green"]
-  expect briefest_in(rows, 2, max_reach: 0) == "gold"
-  expect briefest_in(rows, 0, max_reach: 2) == "red beside beside gold"
-  expect briefest_in(rows, 0, max_reach: 1) == "(none)"
+  rows = ["gold, red, red, red, red, red, green"]
+  expect briefest_in(rows, 0, max_reach: 0) == "gold"
+  expect briefest_in(rows, 2, max_reach: 2) == "right beside gold"
+  expect briefest_in(rows, 2, max_reach: 1) == "(none)"
 }
 
 // Tries every way to go on from `said`, and notes the fewest words at which each reveler waves

@@ -1,5 +1,6 @@
 // Draws the crowd on its steps, and the vocabulary.
 import extra/tui { Color, Frame, Run, Style }
+import ./costume { traits }
 import ./crowd { Reveler, max_columns, max_rows }
 import ./figure { Pose }
 import ./palette
@@ -53,26 +54,38 @@ pub fn draw_reveler(person: Reveler, is_friend: Bool, is_waving: Bool, is_offbea
   figure.draw(person.costume, if is_waving { wave } else { :still }, is_friend, background)
 }
 
-table arrow(link: words.Link) -> Str {
-  :beside => "← →"
-  :above  => " ↑ "
-  :below  => " ↓ "
-}
+// The looks take a row each, which leaves four rows for the other words and their signs.
+const signed_rows: List<List<(Text, Word)>> = [
+  [("← → ", :link(:beside))],
+  [("←", :link(:left)), ("→", :link(:right))],
+  [("↑", :link(:above)), ("↓", :link(:below))],
+  [("+", :also)],
+]
 
 // Lists every word with its picture. Those in the description stand out.
 pub fn draw_vocabulary(edit frame: Frame, said: [Word]) {
-  top = centered(words.vocabulary.size, frame.rows)
-  for at, word in words.vocabulary {
-    row = top + at
-    frame.put(0, row, "│", palette.muted)
-    match word {
-      :trait(worn) => figure.draw_trait(edit frame, 2, row, worn, palette.night)
-      :link(link) => frame.put(2, row, arrow(link), palette.muted)
-      :also => frame.put(2, row, " + ", palette.muted)
-    }
+  height = traits.size + signed_rows.size
+  top = centered(height, frame.rows)
+  for row in top..top + height { frame.put(0, row, "│", palette.muted) }
 
-    frame.put(6, row, word.spelling(), if said.has(word) { palette.accent } else { palette.plain })
+  for at, worn in traits {
+    figure.draw_trait(edit frame, 2, top + at, worn, palette.night)
+    draw_word(edit frame, 6, top + at, :trait(worn), said)
   }
+
+  for at, signed in signed_rows {
+    row = top + traits.size + at
+    for place, (sign, word) in signed {
+      column = if place == 0 { 2 } else { 9 }
+      frame.put(column, row, sign, palette.muted)
+      draw_word(edit frame, column + sign.char_count(), row, word, said)
+    }
+  }
+}
+
+fn draw_word(edit frame: Frame, column: Int, row: Int, word: Word, said: [Word]) {
+  style = if said.has(word) { palette.accent } else { palette.plain }
+  frame.put(column, row, word.spelling(), style)
 }
 
 // Returns a string of pennants that spans the screen.

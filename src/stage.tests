@@ -1,6 +1,5 @@
 import random
 import ./puzzle { Level, Puzzle }
-import ./costume
 
 // Returns the rows of a screen, as lists of cells.
 fn cells(frame: Frame) -> List<List<Char>> {
@@ -44,10 +43,10 @@ test "the screen shows everyone whole and in place, and just those who fit with 
   }
 }
 
-test "the whole vocabulary fits beside the crowd" (word: Word) {
+test "the whole vocabulary fits beside the crowd" {
   var frame = Frame.new((width - crowd_width, crowd_height))
   draw_vocabulary(edit frame, [])
-  expect frame.text().lines().any(line => line.trim_end().ends_with(" {word.spelling()}"))
+  expect words.hear(frame.text()) == words.vocabulary
 }
 
 test "each word has the right picture" {
@@ -55,7 +54,9 @@ test "each word has the right picture" {
   draw_vocabulary(edit frame, [])
   listed = frame.text().replace("│", "").words().list().join(" ")
   expect listed.starts_with("█ tall ▄ short WWW crowned (_) horned _/~ plumed ")
-  expect listed.ends_with(" [X] drummer o°o juggler -=♪ piper ← → beside ↑ above ↓ below + and")
+  expect listed.ends_with(
+    " [X] drummer o°o juggler -=♪ piper ← → beside ←left →right ↑above ↓below +and"
+  )
 }
 
 test "just the words that were said stand out in the vocabulary" (said: List<Word>) {

@@ -6,7 +6,7 @@ import ./meaning { heard_as, is_gap, lowercase, spells, words_in }
 part proofs/words
 
 // Where someone stands in relation to a neighbor.
-pub type Link = beside | above | below
+pub type Link = beside | left | right | above | below
 
 pub type Word =
   | trait(Trait)

@@ -7,7 +7,7 @@ test "the spec's example is four words" {
 
 test "the vocabulary is the README's" {
   expect vocabulary.map(word => Text(word.spelling())).join(" ")
-    == "tall short crowned horned plumed red blue green gold drummer juggler piper beside above below and"
+    == "tall short crowned horned plumed red blue green gold drummer juggler piper beside left right above below and"
 }
 
 test "every word is heard as itself" (word: Word) { expect hear(word.spelling()) == [word] }
