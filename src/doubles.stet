@@ -4,14 +4,18 @@ import ./crowd { Reveler }
 import ./meaning { clause_reach, fits, fits_clause, fits_later_clauses, reach, singles_out, stands }
 import ./words { Link, Word }
 
-// Whether `double` wears what `friend` does, and so on through `depth` rings of neighbors.
+// Whether `double` wears what `friend` does, and so on through `depth` rings of neighbors. Neither
+// may have a neighbor that the other lacks, since "not" could say so.
 pub spec fn is_double(everyone: [Reveler], friend: Reveler, double: Reveler, depth: Int) -> Bool {
   friend.costume == double.costume
     and (depth <= 0 or every link in Link.all {
       every near in everyone {
-        not stands(friend, link, near) or any other in everyone {
+        (not stands(friend, link, near) or any other in everyone {
           stands(double, link, other) and is_double(everyone, near, other, depth - 1)
-        }
+        })
+          and (not stands(double, link, near) or any other in everyone {
+            stands(friend, link, other) and is_double(everyone, near, other, depth - 1)
+          })
       }
     })
 }
@@ -40,20 +44,24 @@ fn passes_for(everyone: [Reveler], friend: Reveler, double: Reveler, depth: Size
       if friend.is_placed(link, near) and not has_match(everyone, double, link, near, depth - 1) {
         return false
       }
+
+      if double.is_placed(link, near) and not has_match(everyone, friend, link, near, depth - 1) {
+        return false
+      }
     }
   }
 
   true
 }
 
-// Whether `double` has a neighbor who passes for the friend's neighbor `near`.
-fn has_match(everyone: [Reveler], double: Reveler, link: Link, near: Reveler, depth: Size) -> Bool {
+// Whether `person` has a neighbor who passes for `near`.
+fn has_match(everyone: [Reveler], person: Reveler, link: Link, near: Reveler, depth: Size) -> Bool {
   claim result == any other in everyone {
-    stands(double, link, other) and is_double(everyone, near, other, depth)
+    stands(person, link, other) and is_double(everyone, near, other, depth)
   }
 
   for other in everyone {
-    if double.is_placed(link, other) and passes_for(everyone, near, other, depth) { return true }
+    if person.is_placed(link, other) and passes_for(everyone, near, other, depth) { return true }
   }
 
   false

@@ -22,7 +22,7 @@ test "a neighbor on the left is no match for one on the right" {
   expect not has_double(crowd_of(["green, red, gold, red, green"]), 1, 1)
 }
 
-test "a double may have more neighbors than the friend, but not fewer" {
+test "a double has neither more neighbors than the friend, nor fewer" {
   everyone = crowd_of(["red, gold, red, gold"])
-  expect has_double(everyone, 0, 1) and not has_double(everyone, 2, 1)
+  expect not has_double(everyone, 0, 1) and not has_double(everyone, 2, 1)
 }

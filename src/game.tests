@@ -45,9 +45,9 @@ test "carnival 7 has the same crowds each time" {
     "15: juggler left short",
     "23: short below crowned",
     "17: drummer blue right horned",
-    "10: below blue left plumed",
-    "18: right blue above drummer crowned",
+    "18: below plumed left plumed",
+    "9: above drummer right drummer plumed",
     "22: red right short beside tall",
-    "31: piper plumed below horned right horned",
+    "21: above left and below below piper",
   ]
 }

@@ -49,10 +49,14 @@ pub type Puzzle {
   // If the advice speaks of a double, there is one.
   claim @level.reach == 0 or is_doubled(@everyone, @friend, @level.reach - 1)
 
-// Most places in a crowd give a puzzle well within this many tries. The friend stays in one place
-// that long, or they'd nearly always be in a corner, where a double has the fewest neighbors to
-// match.
-const tries_in_one_place = 5000
+// The friend stays in one place for this many tries, which evens out where they end up. Any more
+// would make the player wait, since some places seldom give a puzzle, and in the last four crowds a
+// corner never does.
+const tries_in_one_place = 20
+
+// How many steps from the friend the costumes are repeated. Of 2, 3 and the whole crowd, this deals
+// fastest wherever the friend is.
+const echo_steps = 3
 
 // Deals crowds until one is exactly as hard as the level asks.
 pub fn Puzzle.deal(level: Level, edit rng: Rng) -> Puzzle {
@@ -61,7 +65,9 @@ pub fn Puzzle.deal(level: Level, edit rng: Rng) -> Puzzle {
   loop {
     friend = rng.below(level.rows * level.columns)
     for _ in 0..tries_in_one_place {
-      if Puzzle.of(level, random_crowd(level, edit rng), friend) is some(dealt) { return dealt }
+      var everyone = random_crowd(level, edit rng)
+      if level is :midnight { echo_surroundings(edit everyone, level, friend, edit rng) }
+      if Puzzle.of(level, everyone, friend) is some(dealt) { return dealt }
     }
   }
 }
@@ -119,6 +125,41 @@ fn random_crowd(level: Level, edit rng: Rng) -> List<Reveler> {
   }
 
   everyone
+}
+
+// Makes the costumes around some other place the same as those around the friend. Chance alone so
+// seldom makes a friend take six words that the player would have to wait for it.
+fn echo_surroundings(edit everyone: List<Reveler>, level: Level, friend: Size, edit rng: Rng) {
+  proved require fills_the_steps(everyone, level) and friend < everyone.size
+  claim fills_the_steps(everyone, level)
+
+  here = copy everyone[friend]
+  places = everyone.filter(other => other != here and edges(other, level) == edges(here, level))
+  if places.is_empty() { return }
+
+  // Copying forward in reading order keeps the two alike even where they overlap.
+  there = pick(places, edit rng)
+  is_earlier = (here.row, here.column) < (there.row, there.column)
+  (first, last) = if is_earlier { (here, there) } else { (there, here) }
+  for at in 0..everyone.size {
+    (down, across) = (everyone[at].row - last.row, everyone[at].column - last.column)
+    if down.abs() + across.abs() > echo_steps { continue }
+
+    (row, column) = (first.row + down, first.column + across)
+    if 0 <= row < level.rows and 0 <= column < level.columns {
+      everyone[at].costume = everyone[row * level.columns + column].costume
+    }
+  }
+}
+
+// Whether the person is in the top row, the bottom row, the first column and the last.
+fn edges(person: Reveler, level: Level) -> [Bool; 4] {
+  [
+    person.row == 0,
+    person.row == level.rows - 1,
+    person.column == 0,
+    person.column == level.columns - 1,
+  ]
 }
 
 // Each costume differs from an earlier one in just one trait, so a small wardrobe is a confusing

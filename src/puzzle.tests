@@ -55,6 +55,15 @@ test "a crowd is refused if it's briefer to lead farther than the advice" {
   expect Puzzle.of(:bridge, crowd_of([front_row, ", , , "]), 0) is not none
 }
 
+test "echoing the friend's surroundings gives them a double, anywhere but in a corner" (seed: u32) {
+  var rng = random.new(seed)
+  for friend in 0..32 {
+    var everyone = random_crowd(:midnight, edit rng)
+    echo_surroundings(edit everyone, :midnight, friend, edit rng)
+    expect has_double(everyone, friend, 1) == (friend is not 0 | 7 | 24 | 31)
+  }
+}
+
 test "the seed decides the crowd" {
   expect dealt(:opera, 1).everyone == dealt(:opera, 1).everyone
   expect dealt(:opera, 1).everyone != dealt(:opera, 2).everyone
