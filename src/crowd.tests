@@ -1,3 +1,4 @@
+import ./exhaustive
 import ./helpers { crowd_of }
 
 const parade = crowd_of([
@@ -67,4 +68,12 @@ test "the friend is singled out only by waving alone" {
 test "another word never makes anyone new wave" (said: List<Word>, next: Word) {
   before = wavers(parade, said)
   for at, is_waving in wavers(parade, said + [next]) { expect before[at] or not is_waving }
+}
+
+test "the tests that try every description agree about who waves" (said: List<Word>) {
+  // Hardly anyone fits a long description, so this tries its endings too.
+  for length in 0..=said.size {
+    ending = said.last_items(length)
+    expect exhaustive.who_fits(parade, ending) == wavers(parade, ending)
+  }
 }

@@ -1,3 +1,4 @@
+import ./exhaustive { fewest_words }
 import ./helpers { crowd_of, reach_of }
 
 fn dealt(level: Level, seed: Int) -> Puzzle {
@@ -69,25 +70,20 @@ test "the seed decides the crowd" {
   expect dealt(:opera, 1).everyone != dealt(:opera, 2).everyone
 }
 
-// Tries every way to add up to `spare` words. Once the friend stops waving, no word brings them
-// back.
-fn can_finish(made: Puzzle, said: [Word], spare: Size) -> Bool {
-  waving = crowd.wavers(made.everyone, said)
-  if not waving[made.friend] { return false }
-  if waving.count(is_waving => is_waving) == 1 { return true }
-  spare > 0 and words.vocabulary.any(word => can_finish(made, said + [word], spare - 1))
+// The fewest words that single out the friend, however far they lead.
+fn least_words(made: Puzzle) -> Size? {
+  fewest_words(made.everyone, made.level.briefest, made.level.briefest)[made.friend]
 }
 
 test "no description of a dealt friend is briefer than the level says" {
   set_time_limit(120s)
   made = dealt(each(Level.all), each(0..3))
-  expect not can_finish(made, [], made.level.briefest - 1)
-  expect can_finish(made, [], made.level.briefest)
+  expect least_words(made) == made.level.briefest
 }
 
 test "no three words of any kind single out the friend in carnival 7's sixth crowd" {
   var rng = random.stream(7, Int(Level.opera))
-  expect not can_finish(Puzzle.deal(:opera, edit rng), [], 3)
+  expect least_words(Puzzle.deal(:opera, edit rng)) == 4
 }
 
 // Whether the answer leads just as far as the level advises, and wins in the briefest count.

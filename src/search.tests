@@ -1,4 +1,5 @@
 import random
+import ./exhaustive { fewest_words }
 import ./helpers { crowd_of, reach_of }
 
 fn briefest_in(rows: [Str], friend: Size, max_reach: Size = 8) -> Text {
@@ -38,40 +39,14 @@ test "nothing that leads farther than the limit is returned" {
   expect briefest_in(rows, 2, max_reach: 1) == "(none)"
 }
 
-// Tries every way to go on from `said`, and notes the fewest words at which each reveler waves
-// alone. Another word never makes anyone new wave, so it stops when at most one does.
-fn try_everything(
-  everyone: [Reveler],
-  said: [Word],
-  max_words: Size,
-  max_reach: Size,
-  edit fewest: List<Size?>,
-) {
-  if reach_of(said) > max_reach { return }
-  waving = crowd.wavers(everyone, said)
-  count = waving.count(is_waving => is_waving)
-  if count == 1 and waving.find(true) is some(at) {
-    fewest[at] = min(fewest[at] else said.size, said.size)
-  }
-
-  if count <= 1 or said.size == max_words { return }
-  for word in words.vocabulary {
-    // The crowds below differ only in these traits, so any other fits everyone or no one.
-    if word is :trait(:height(_) | :mask(:red | :blue)) | :link(_) | :also {
-      try_everything(everyone, said + [word], max_words, max_reach, edit fewest)
-    }
-  }
-}
-
 test "it's as brief as trying every description" {
   var rng = random.new(each(0..6))
   looks = ["red", "blue", "tall red", "red", "blue"]
   rows =
     List.filled_by(4, _ => List.filled_by(4, _ => Text(looks[rng.below(looks.size)])).join(","))
   everyone = crowd_of(rows.map(row => row[..]))
-  var fewest: List<Size?> = everyone.map(_ => none)
   max_reach = each(0, 1, 2, 6)
-  try_everything(everyone, [], 6, max_reach, edit fewest)
+  fewest = fewest_words(everyone, 6, max_reach)
 
   for friend, expected in fewest {
     found = briefest(everyone, friend, 6, max_reach)
