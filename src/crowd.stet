@@ -1,6 +1,6 @@
 // The revelers, and which of them wave at a description.
 import ./costume { Costume }
-import ./meaning { fits, fits_clause, fits_later_clauses, singles_out, stands }
+import ./meaning { fits, fits_clause, fits_denial, fits_later_clauses, singles_out, stands }
 import ./words { Link, Word }
 
 // The largest crowd fills an 80 by 24 terminal.
@@ -32,10 +32,17 @@ pub fn wavers(everyone: [Reveler], said: [Word]) -> List<Bool> {
 
   // A link depends on who fits the words after it, so this reads from the last word to the first.
   var clause = List.filled(everyone.size, true), later = List.filled(everyone.size, true)
+  var denial = List.filled(everyone.size, true)  // who would fit the clause after a "not"
   for done, word in reverse said {
-    invariant clause.size == everyone.size and later.size == everyone.size
+    invariant clause.size == everyone.size
+      and denial.size == everyone.size
+      and later.size == everyone.size
     invariant every at, person in everyone {
       clause[at] == fits_clause(everyone, person, said[done..])
+    }
+
+    invariant every at, person in everyone {
+      denial[at] == fits_denial(everyone, person, said[done..])
     }
 
     invariant every at, person in everyone {
@@ -43,12 +50,20 @@ pub fn wavers(everyone: [Reveler], said: [Word]) -> List<Bool> {
     }
 
     match word {
-      :trait(wanted) => clause = in_both(clause, everyone.map(person => person.costume.has(wanted)))
-      :link(link) => clause = everyone.map(person => has_neighbor(everyone, person, link, clause))
+      :trait(wanted) => {
+        denial = in_both(clause, everyone.map(person => not person.costume.has(wanted)))
+        clause = in_both(clause, everyone.map(person => person.costume.has(wanted)))
+      }
+      :link(link) => {
+        clause = everyone.map(person => has_neighbor(everyone, person, link, clause))
+        denial = clause.map(has_one => not has_one)
+      }
       :also => {
         later = in_both(later, clause)
         clause = List.filled(everyone.size, true)
+        denial = List.filled(everyone.size, true)
       }
+      :deny => swap(edit clause, edit denial)
     }
   }
 

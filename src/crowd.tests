@@ -58,6 +58,15 @@ test "a chain of neighbors may lead back to where it began" {
   expect waves("green beside red beside green") == ".... W... ...."
 }
 
+test "not denies one look, or a neighbor and all that's said of them" {
+  expect waves("not tall red") == "..W. .... .WW."
+  expect waves("red not above tall") == "W.W. .W.. .WWW"
+  expect waves("not above red") == "W.WW W... WWWW"
+  expect waves("not above red drummer") == "WWWW WW.W WWWW"
+  expect waves("not above red and drummer") == ".... .... ..W."
+  expect waves("left of someone not left") == "..W. ..W. ..W."
+}
+
 test "the friend is singled out only by waving alone" {
   expect only_friend_waves(parade, 4, words.hear("green"))
   expect not only_friend_waves(parade, 5, words.hear("green"))
@@ -65,7 +74,15 @@ test "the friend is singled out only by waving alone" {
   expect not only_friend_waves(parade, 3, words.hear("red gold"))
 }
 
-test "another word never makes anyone new wave" (said: List<Word>, next: Word) {
+test "another word never makes anyone new wave, unless it's about a neighbor who is denied" (
+  said: List<Word>,
+  next: Word,
+) {
+  clause = said.split_where(word => word is :also).last() else []
+  for at in 1..clause.size {
+    if clause[at - 1] is :deny and clause[at] is :link(_) { return }
+  }
+
   before = wavers(parade, said)
   for at, is_waving in wavers(parade, said + [next]) { expect before[at] or not is_waving }
 }

@@ -5,9 +5,9 @@ import ./crowd { Reveler }
 import ./words { Word }
 
 // All that matters about some words when more are put in front of them. Each group has a bit for
-// each reveler. `clause` and `reach` are about the words before the first "and", and `later` is
-// about the rest.
-data Reading { clause: u64, later: u64, reach: Int }
+// each reveler. `clause` and `reach` are about the words before the first "and", `denial` is about
+// those with a "not" in front, and `later` is about the rest.
+data Reading { clause: u64, denial: u64, later: u64, reach: Int }
 
 type Reader { size: Int, wearers: Map<Word, u64>, neighbors: Map<Word, List<u64>> }
 
@@ -39,21 +39,31 @@ fn bits(flags: [Bool]) -> u64 {
 
 fn Reader.no_words(self) -> Reading {
   all = (u64(1) << @size) - 1
-  Reading { clause: all, later: all, reach: 0 }
+  Reading { clause: all, denial: all, later: all, reach: 0 }
 }
 
 fn Reader.put_in_front(self, word: Word, rest: Reading) -> Reading {
   match word {
-    :trait(_) => Reading { ..rest, clause: rest.clause & @wearers[word] }
+    :trait(_) => Reading {
+      ..rest,
+      clause: rest.clause & @wearers[word],
+      denial: rest.clause & ~@wearers[word],
+    }
     :link(_) => {
       var clause: u64 = 0
       for at, near in @neighbors[word] {
         if ((rest.clause >> at) & 1) == 1 { clause |= near }
       }
 
-      Reading { clause, later: rest.later, reach: rest.reach + 1 }
+      Reading {
+        clause,
+        denial: @no_words().clause ^ clause,
+        later: rest.later,
+        reach: rest.reach + 1,
+      }
     }
     :also => Reading { ..@no_words(), later: rest.clause & rest.later }
+    :deny => Reading { ..rest, clause: rest.denial, denial: rest.clause }
   }
 }
 

@@ -48,6 +48,6 @@ test "carnival 7 has the same crowds each time" {
     "18: below plumed left plumed",
     "9: above drummer right drummer plumed",
     "22: red right short beside tall",
-    "21: above left and below below piper",
+    "16: below below and above not right",
   ]
 }

@@ -50,6 +50,14 @@ pub fn in_either(first: Group, second: Group) -> Group {
   first | second
 }
 
+pub fn without(group: Group, removed: Group) -> Group {
+  claim every at in 0..max_group_size {
+    has_bit(result, at) == (has_bit(group, at) and not has_bit(removed, at))
+  }
+
+  group & ~removed
+}
+
 // The group that has a member for each true flag.
 pub spec fn group_of(flags: [Bool]) -> Group {
   claim every at in 0..max_group_size { has_bit(result, at) == (at < flags.size and flags[at]) }

@@ -64,7 +64,7 @@ fn page(is_offbeat: Bool, keys: fn()) {
     })
 
     ui.text(
-      "Each word takes {word_price} points from your purse, and you keep the rest. The briefest description leaves you {best_points}, and each crowd has a word budget. The messenger knows only the words that are listed next to the crowd. Any other word is free and ignored, even \"not\"."
+      "Each word takes {word_price} points from your purse, and you keep the rest. The briefest description leaves you {best_points}, and each crowd has a word budget. The messenger knows only the words that are listed next to the crowd. Any other word is free and ignored."
     )
   })
 

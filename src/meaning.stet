@@ -61,6 +61,21 @@ pub spec fn fits_clause(everyone: [Reveler], person: Reveler, said: [Word]) -> B
       stands(person, link, other) and fits_clause(everyone, other, said[1..])
     }
     :also => true
+    :deny => fits_denial(everyone, person, said[1..])
+  }
+}
+
+// The same, for the words that follow a "not". It denies one look, or else that there's any such
+// neighbor as the rest of the clause describes.
+pub spec fn fits_denial(everyone: [Reveler], person: Reveler, said: [Word]) -> Bool {
+  first = said.first() else return true
+  match first {
+    :trait(denied) => not shows(person, denied) and fits_clause(everyone, person, said[1..])
+    :link(link) => not any other in everyone {
+      stands(person, link, other) and fits_clause(everyone, other, said[1..])
+    }
+    :also => true
+    :deny => fits_clause(everyone, person, said[1..])
   }
 }
 
@@ -87,7 +102,7 @@ pub spec fn clause_reach(said: [Word]) -> Int {
 
   first = said.first() else return 0
   match first {
-    :trait(_) => clause_reach(said[1..])
+    :trait(_) | :deny => clause_reach(said[1..])
     :link(_) => 1 + clause_reach(said[1..])
     :also => 0
   }

@@ -2,7 +2,7 @@
 import ./costume { Trait, traits }
 import ./crowd { Reveler }
 import ./groups {
-  Group, group_of, group_where, in_both, in_either, is_in, max_group_size, same_members,
+  Group, group_of, group_where, in_both, in_either, is_in, max_group_size, same_members, without,
 }
 import ./meaning { clause_reach, fits, fits_clause, fits_later_clauses, reach, stands }
 import ./words { Link, Word }
@@ -48,12 +48,22 @@ pub spec fn is_listed(listed: [Phrase], said: [Word]) -> Bool {
   any phrase in listed { phrase.said == said }
 }
 
-// Whether `listed` has every clause that puts one word in front of `rest`, and doesn't lead too
-// far.
-pub spec fn has_extensions(listed: [Phrase], rest: [Word], max_reach: Int) -> Bool {
-  (every worn: Trait { is_listed(listed, [Word.trait(worn)] + rest) })
+// The words that put `word` in front of `rest`, with or without a "not".
+pub spec fn led_by(is_denied: Bool, word: Word, rest: [Word]) -> [Word] {
+  if is_denied { [Word.deny, word] + rest } else { [word] + rest }
+}
+
+// Whether `listed` has every clause that puts a look or a link in front of `rest`, and doesn't lead
+// too far.
+pub spec fn has_extensions(
+  listed: [Phrase],
+  is_denied: Bool,
+  rest: [Word],
+  max_reach: Int,
+) -> Bool {
+  (every worn: Trait { is_listed(listed, led_by(is_denied, :trait(worn), rest)) })
     and (clause_reach(rest) >= max_reach
-      or every link: Link { is_listed(listed, [Word.link(link)] + rest) })
+      or every link: Link { is_listed(listed, led_by(is_denied, :link(link), rest)) })
 }
 
 pub spec fn is_join(both: Phrase, first: Phrase, last: Phrase) -> Bool {
@@ -87,10 +97,11 @@ pub fn Phrase.joined(self, last: Phrase) -> Phrase {
 // that way to them.
 pub type Lexicon {
   pub readonly everyone: [Reveler],
+  all: Group,
   wearers: List<(Trait, Group)>,
   neighbors: List<(Link, List<Group>)>,
 }
-  claim @everyone.size <= max_group_size
+  claim @everyone.size <= max_group_size and @all == clause_group(@everyone, [])
   claim every worn: Trait {
     any (listed, _) in @wearers { listed == worn }
   }
@@ -106,6 +117,7 @@ pub fn Lexicon.new(everyone: [Reveler]) -> Lexicon {
 
   Lexicon {
     everyone,
+    all: Phrase.empty(everyone).group,
     wearers: traits.map(worn => (worn, wearers_of(everyone, worn))),
     neighbors: Link.all.map(link => (link, neighbors_of(everyone, link))),
   }
@@ -125,26 +137,26 @@ fn neighbors_of(everyone: [Reveler], link: Link) -> List<Group> {
   everyone.map(other => group_where(everyone, person => person.is_placed(link, other)))
 }
 
-// Returns the clauses that put one more word in front of `rest`.
-pub fn Lexicon.extensions(self, rest: Phrase, max_reach: Size) -> List<Phrase> {
+// Returns the clauses that put a look or a link in front of `rest`, after a "not" if `is_denied`.
+pub fn Lexicon.extensions(self, is_denied: Bool, rest: Phrase, max_reach: Size) -> List<Phrase> {
   proved require is_clause(@everyone, rest) and rest.reach <= max_reach
   claim every phrase in result {
     is_clause(@everyone, phrase)
-      and phrase.said.size == rest.said.size + 1
+      and phrase.said.size == rest.said.size + 1 + Int(is_denied)
       and phrase.reach <= max_reach
   }
 
-  claim has_extensions(result, rest.said, max_reach)
+  claim has_extensions(result, is_denied, rest.said, max_reach)
 
   var longer = List<Phrase>()
   for done, (worn, wearers) in @wearers {
     invariant every (each, _) in @wearers[..done] {
-      is_listed(longer, [Word.trait(each)] + rest.said)
+      is_listed(longer, led_by(is_denied, :trait(each), rest.said))
     }
 
     phrase = Phrase {
-      said: [Word.trait(worn)] + rest.said,
-      group: in_both(wearers, rest.group),
+      said: put_in_front(is_denied, :trait(worn), rest.said),
+      group: in_both(@others_if(is_denied, wearers), rest.group),
       reach: rest.reach,
     }
 
@@ -155,12 +167,12 @@ pub fn Lexicon.extensions(self, rest: Phrase, max_reach: Size) -> List<Phrase> {
   if rest.reach >= max_reach { return longer }
   for done, (link, placed) in @neighbors {
     invariant every (each, _) in @neighbors[..done] {
-      is_listed(longer, [Word.link(each)] + rest.said)
+      is_listed(longer, led_by(is_denied, :link(each), rest.said))
     }
 
     phrase = Phrase {
-      said: [Word.link(link)] + rest.said,
-      group: placed_by_any(placed, rest.group),
+      said: put_in_front(is_denied, :link(link), rest.said),
+      group: @others_if(is_denied, placed_by_any(placed, rest.group)),
       reach: rest.reach + 1,
     }
 
@@ -169,6 +181,21 @@ pub fn Lexicon.extensions(self, rest: Phrase, max_reach: Size) -> List<Phrase> {
   }
 
   longer
+}
+
+fn Lexicon.others_if(self, is_denied: Bool, group: Group) -> Group {
+  if is_denied { without(@all, group) } else { group }
+}
+
+fn put_in_front(is_denied: Bool, word: Word, rest: [Word]) -> List<Word> {
+  claim result == led_by(is_denied, word, rest)
+
+  var said = List<Word>()
+  said.reserve(rest.size + 2)
+  if is_denied { said.push(:deny) }
+  said.push(word)
+  said.extend(rest)
+  said
 }
 
 // Returns those who stand by some member of `others`.

@@ -20,6 +20,34 @@ test "a person who isn't described is someone" {
   expect retold("and") == "someone, and is someone"
 }
 
+test "a side is left or right of someone" {
+  expect retold("red left drummer") == "a red mask left of a drummer"
+  expect retold("right") == "right of someone"
+}
+
+test "it's clear what each not denies" {
+  (line, told) = each(
+    ("not beside drummer", "not beside a drummer"),
+    ("beside not drummer", "beside someone who is not a drummer"),
+    ("not red drummer", "a drummer who is not red"),
+    ("red not drummer", "a red mask who is not a drummer"),
+    ("not red not drummer", "someone who is not red, not a drummer"),
+    ("not red beside drummer", "someone (not red) who is beside a drummer"),
+    ("red not above", "a red mask not above anyone"),
+    ("not left not red", "not left of anyone who is not red"),
+    ("left piper not below gold", "left of a piper who is not below a gold mask"),
+    ("not beside piper above", "not beside a piper who is above someone"),
+    ("not beside piper and above", "not beside a piper, and is above someone"),
+  )
+  expect retold(line) == told
+}
+
+test "a not that changes nothing is still told, since it's paid for" {
+  expect retold("not not red") == "someone who is not not red"
+  expect retold("not not left") == "not not left of someone"
+  expect retold("red not and piper") == `a red mask (a spare "not" denies nothing), and is a piper`
+}
+
 test "typing it back in costs the same, leads as far, and the same people wave" (said: List<Word>) {
   var rng = random.new(1)
   everyone = Puzzle.deal(:opera, edit rng).everyone

@@ -77,9 +77,15 @@ fn add_clauses(edit clauses: Phrasebook, lexicon: Lexicon, max_reach: Size) {
   claim lists_clauses(lexicon.everyone, clauses, max_reach)
   claim covers_clauses(lexicon.everyone, clauses, max_reach)
 
-  offered: List<Phrase> = match clauses.by_length.last() {
+  length = clauses.by_length.size
+  var offered: List<Phrase> = match clauses.by_length.last() {
     none => [Phrase.empty(lexicon.everyone)]
-    some(shorter) => extend_all(lexicon, shorter, max_reach)
+    some(shorter) => extend_all(lexicon, shorter, max_reach, is_denied: false)
+  }
+
+  // A "not" comes with the word that it denies. One that denies nothing is never worth its price.
+  if length >= 2 {
+    offered.append(extend_all(lexicon, clauses.by_length[length - 2], max_reach, is_denied: true))
   }
 
   spec all_offered = offered
@@ -87,7 +93,12 @@ fn add_clauses(edit clauses: Phrasebook, lexicon: Lexicon, max_reach: Size) {
   proof next_clauses_cover(lexicon.everyone, old clauses, all_offered, clauses, max_reach)
 }
 
-fn extend_all(lexicon: Lexicon, shorter: [Phrase], max_reach: Size) -> List<Phrase> {
+fn extend_all(
+  lexicon: Lexicon,
+  shorter: [Phrase],
+  max_reach: Size,
+  is_denied: Bool,
+) -> List<Phrase> {
   proved require every rest in shorter {
     is_clause(lexicon.everyone, rest) and rest.reach <= max_reach
   }
@@ -95,13 +106,15 @@ fn extend_all(lexicon: Lexicon, shorter: [Phrase], max_reach: Size) -> List<Phra
   claim every phrase in result {
     is_clause(lexicon.everyone, phrase)
       and phrase.reach <= max_reach
-      and any rest in shorter { phrase.said.size == rest.said.size + 1 }
+      and any rest in shorter { phrase.said.size == rest.said.size + 1 + Int(is_denied) }
   }
 
-  claim every rest in shorter { has_extensions(result, rest.said, max_reach) }
+  claim every rest in shorter { has_extensions(result, is_denied, rest.said, max_reach) }
 
   var longer = List<Phrase>()
-  for rest in shorter { longer.append(lexicon.extensions(rest, max_reach)) }
+  for rest in shorter {
+    longer.append(lexicon.extensions(is_denied, rest, max_reach))
+  }
 
   longer
 }

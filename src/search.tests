@@ -27,6 +27,11 @@ test "two neighbors are joined by and" {
   expect briefest_in(["red, red, red"], 1) == "right and left"
 }
 
+test "not is used where it's briefer" {
+  expect briefest_in(["red, red, red, red, red"], 0) == "not right"
+  expect briefest_in(["red, red, red, red, red"], 1) == "beside not right"
+}
+
 test "nothing longer than the limit is returned" {
   everyone = crowd_of(["red, gold, gold, red, green"])
   expect briefest(everyone, 3, 1, 1) is none and briefest(everyone, 3, 2, 1) is not none

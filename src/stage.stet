@@ -59,7 +59,7 @@ const signed_rows: List<List<(Text, Word)>> = [
   [("← → ", :link(:beside))],
   [("←", :link(:left)), ("→", :link(:right))],
   [("↑", :link(:above)), ("↓", :link(:below))],
-  [("+", :also)],
+  [("+", :also), ("×", :deny)],
 ]
 
 // Lists every word with its picture. Those in the description stand out.

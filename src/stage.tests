@@ -55,7 +55,7 @@ test "each word has the right picture" {
   listed = frame.text().replace("│", "").words().list().join(" ")
   expect listed.starts_with("█ tall ▄ short WWW crowned (_) horned _/~ plumed ")
   expect listed.ends_with(
-    " [X] drummer o°o juggler -=♪ piper ← → beside ←left →right ↑above ↓below +and"
+    " [X] drummer o°o juggler -=♪ piper ← → beside ←left →right ↑above ↓below +and ×not"
   )
 }
 

@@ -258,9 +258,9 @@ test "leading farther than the advice still wins, and earns by its words" (carni
   expect screen.contains("Found in 2 words, for 80 points!")
 }
 
-test "'not' and 'mask' are free, and 'and' goes back to the friend" (carnival: u32, level: Level) {
+test "'no' and 'mask' are free, and 'and' goes back to the friend" (carnival: u32, level: Level) {
   var player = Player.at_crowd(carnival, Int(level) + 1)
-  var screen = player.press("not red mask")
+  var screen = player.press("no red mask")
   everyone = look_at(screen).everyone
   expect screen.contains("Words 1 of")
   expect look_at(screen).waving == everyone.map(person => person.costume.mask is :red)
@@ -434,7 +434,7 @@ type Step = say(words.Word) | mumble | erase | clear | enter | escape | letter_g
 fn Step.keys(self, dealt: Puzzle) -> Text {
   match self {
     :say(word) => " {word.spelling()}"
-    :mumble => ", Not É 4"
+    :mumble => ", Nor É 4"
     :erase => "\x7f"
     :clear => "\x15"
     :enter => "\r"

@@ -12,15 +12,18 @@ pub type Word =
   | trait(Trait)
   | link(Link)  // The words after this are about the neighbor.
   | also        // This is "and". The words after it are about the friend again.
+  | deny        // This is "not".
 
-pub const vocabulary: List<Word> =
-  traits.map(each => Word.trait(each)) + Link.all.map(link => Word.link(link)) + [Word.also]
+pub const vocabulary: List<Word> = traits.map(each => Word.trait(each))
+  + Link.all.map(link => Word.link(link))
+  + [Word.also, Word.deny]
 
 pub fn Word.spelling(self) -> Str {
   match self {
     :trait(named) => named.spelling()
     :link(link) => link.name
     :also => "and"
+    :deny => "not"
   }
 }
 

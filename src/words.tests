@@ -7,7 +7,7 @@ test "the spec's example is four words" {
 
 test "the vocabulary is the README's" {
   expect vocabulary.map(word => Text(word.spelling())).join(" ")
-    == "tall short crowned horned plumed red blue green gold drummer juggler piper beside left right above below and"
+    == "tall short crowned horned plumed red blue green gold drummer juggler piper beside left right above below and not"
 }
 
 test "every word is heard as itself" (word: Word) { expect hear(word.spelling()) == [word] }
@@ -56,8 +56,10 @@ test "it doesn't matter whether a character comes whole or in pieces" {
 }
 
 test "a digit ends a word, and a plural is unknown" {
-  expect heard("red2gold 4tall drummers crown not") == "red gold tall"
+  expect heard("red2gold 4tall drummers crown") == "red gold tall"
 }
+
+test "only not itself denies" { expect heard("or no isn't knot cannot Not") == "not" }
 
 test "a repeated word is heard each time" { expect heard("red red") == "red red" }
 

@@ -139,7 +139,7 @@ proof fn next_clauses_cover(
     are_clauses(everyone, offered, before.by_length.size, max_reach)
   require match before.by_length.last() {
     none => offered.size > 0
-    some(shorter) => every rest in shorter { has_extensions(offered, rest.said, max_reach) }
+    some(shorter) => every rest in shorter { has_extensions(offered, false, rest.said, max_reach) }
   }
 
   claim covers_clauses(everyone, after, max_reach)
@@ -162,7 +162,7 @@ proof fn next_clauses_cover(
         match said[0] {
           :trait(worn) => prove other == [Word.trait(worn)] + found.1.said
           :link(link) => prove other == [Word.link(link)] + found.1.said
-          :also => {}
+          :also | :deny => {}
         }
 
         prove phrases.is_listed(offered, other)
