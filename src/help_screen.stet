@@ -22,9 +22,12 @@ const troupe = [
 const examples: List<(Text, Text)> = [
   ("tall red mask", "your friend is tall, and has a red mask"),
   ("red beside a drummer", "a drummer is just to their left or right"),
+  ("left of a drummer", "just left of one, as you see the screen"),
   ("beside a drummer above a piper", "that drummer is just above a piper"),
   ("beside a drummer and above a piper", "your friend is just above the piper"),
-  ("above someone", "your friend isn't in the bottom row"),
+  ("not a red drummer", "a drummer whose mask isn't red"),
+  ("not beside a red drummer", "no red drummer is on either side"),
+  ("not right of anyone", "your friend is the first in their row"),
 ]
 
 pub fn welcome(edit state: App) {
@@ -64,7 +67,7 @@ fn page(is_offbeat: Bool, keys: fn()) {
     })
 
     ui.text(
-      "Each word takes {word_price} points from your purse, and you keep the rest. The briefest description leaves you {best_points}, and each crowd has a word budget. The messenger knows only the words that are listed next to the crowd. Any other word is free and ignored."
+      "Each word takes {word_price} points from your purse, and the briefest description leaves you {best_points}. Each crowd has a word budget. The messenger knows only the words that are listed next to the crowd. Any other word is free and ignored."
     )
   })
 

@@ -98,7 +98,7 @@ test "following the advice on the screen earns 100 in every crowd of carnival 22
   var player = Player { state: App.new(22), session: ui.Session.new((80, 24)) }
   advice = [
     "Describe the reveler with",
-    "Say who your friend is beside",
+    "Say who your friend is beside, left of, right of, above or below.",
     "Describe a neighbor's neighbor",
   ]
   for reach in [0, 0, 0, 1, 1, 1, 2, 2, 2, 2] {
@@ -129,6 +129,25 @@ test "the welcome explains the game, and no crowd can be given up there" {
   screen = player.press("g")
   expect screen.contains("everyone who fits it waves") and not screen.contains("…")
   expect player.press("\r").contains("Words 0 of 4")
+}
+
+test "the help has examples of not and of the sides, and all of its keys" {
+  var player = Player.at_welcome()
+  welcome = player.press("")
+  _ = player.press("\r")
+  menu = player.press("\x1b")
+  for screen in [welcome, menu] {
+    for example in ["left of a drummer", "not a red drummer", "not right of anyone"] {
+      expect screen.contains(example)
+    }
+
+    expect screen.contains("free and ignored.") and not screen.contains("…")
+  }
+
+  expect ["enter start", "q quit"].all(key => welcome.contains(key))
+  expect ["escape back to the crowd", "g give up this crowd", "q quit"].all(
+    key => menu.contains(key)
+  )
 }
 
 test "the menu keeps the description" {
