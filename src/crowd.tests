@@ -1,5 +1,6 @@
 import ./exhaustive
-import ./helpers { crowd_of }
+import ./helpers { crowd_of, reach_of }
+import ./prose
 
 const parade = crowd_of([
   "tall red,   drummer,     red,         gold",
@@ -93,4 +94,49 @@ test "the tests that try every description agree about who waves" (said: List<Wo
     ending = said.last_items(length)
     expect exhaustive.who_fits(parade, ending) == wavers(parade, ending)
   }
+}
+
+// Its places are called A to D, and E to H.
+const two_rows = crowd_of([
+  "tall crowned red drummer, tall crowned blue piper, tall crowned red juggler, tall crowned green drummer",
+  "tall crowned gold piper, tall crowned red piper, tall crowned blue drummer, tall crowned green juggler",
+])
+
+// Returns the count of words, how many steps they lead, and the places of those who wave.
+fn in_two_rows(said: [Word]) -> (Int, Int, Text) {
+  var places = ""
+  for at, is_waving in wavers(two_rows, said) {
+    if is_waving { places.push("ABCDEFGH"[at]) }
+  }
+
+  (said.size, reach_of(said), places)
+}
+
+test "the owner's examples of sides and denials, as typed and as the messenger tells them" {
+  (line, count, steps, places) = each(
+    ("left of a drummer", 2, 1, "CF"),
+    ("right of a drummer", 2, 1, "BH"),
+    ("beside a drummer", 2, 1, "BCFH"),
+    ("left", 1, 1, "ABCEFG"),
+    ("not left", 2, 1, "DH"),
+    ("NOT Red mask", 2, 0, "BDEGH"),
+    ("not a red drummer", 3, 0, "DG"),
+    ("not red, not a drummer", 4, 0, "BEH"),
+    ("not beside a drummer", 3, 1, "ADEG"),
+    ("beside someone who is not a drummer", 3, 1, "ABCDEFG"),
+    ("not beside a red drummer", 4, 1, "ACDEFGH"),
+    ("not above someone", 2, 1, "EFGH"),
+    ("not beside a piper above someone", 4, 2, "BDEFGH"),
+    ("not beside a piper and above someone", 5, 1, "BD"),
+    ("not left of someone not red", 4, 1, "BDEH"),
+    ("not not red", 3, 0, "ACF"),
+    ("red not", 2, 0, "ACF"),
+    ("isn't red", 1, 0, "ACF"),
+    ("knot red", 1, 0, "ACF"),
+    ("red not and a piper", 4, 0, "F"),
+    ("not", 1, 0, "ABCDEFGH"),
+  )
+  said = words.hear(line)
+  expect in_two_rows(said) == (count, steps, Text(places))
+  expect in_two_rows(words.hear(prose.tell(said))) == in_two_rows(said)
 }

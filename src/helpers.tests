@@ -30,3 +30,19 @@ pub fn reach_of(said: [Word]) -> Int {
   clauses = said.split_where(word => word is :also)
   clauses.map(clause => clause.count(word => word is :link(_))).max() else 0
 }
+
+// Says the friend's looks, and for each link, those of each neighbor there or that there's none.
+pub fn all_within_a_step(everyone: [Reveler], friend: Size) -> List<Word> {
+  var said = all_traits(everyone[friend])
+  for link in words.Link.all {
+    neighbors = everyone.filter(other => everyone[friend].is_placed(link, other))
+    if neighbors.is_empty() { said += [Word.also, Word.deny, Word.link(link)] }
+    for near in neighbors { said += [Word.also, Word.link(link)] + all_traits(near) }
+  }
+
+  said
+}
+
+fn all_traits(person: Reveler) -> List<Word> {
+  costume.traits.filter(worn => person.costume.has(worn)).map(worn => Word.trait(worn))
+}

@@ -1,6 +1,6 @@
 import random
 import ./crowd
-import ./helpers { reach_of }
+import ./helpers { crowd_of, reach_of }
 import ./puzzle { Puzzle }
 
 fn retold(line: Str) -> Text { tell(words.hear(line)) }
@@ -46,6 +46,20 @@ test "a not that changes nothing is still told, since it's paid for" {
   expect retold("not not red") == "someone who is not not red"
   expect retold("not not left") == "not not left of someone"
   expect retold("red not and piper") == `a red mask (a spare "not" denies nothing), and is a piper`
+}
+
+test "every description of up to four words is typed back in as the same one" {
+  everyone = crowd_of(["red, red piper, piper, red", "piper, , red piper, "])
+  kinds = words.hear("red piper left beside and not")
+  var descriptions: List<List<Word>> = [[]]
+  for _ in 0..4 {
+    descriptions = descriptions.flat_map(said => kinds.map(word => said + [word]))
+    for said in descriptions {
+      again = words.hear(tell(said))
+      expect again.size == said.size
+        and crowd.wavers(everyone, again) == crowd.wavers(everyone, said)
+    }
+  }
 }
 
 test "typing it back in costs the same, leads as far, and the same people wave" (said: List<Word>) {

@@ -1,5 +1,5 @@
 import ./exhaustive { fewest_words }
-import ./helpers { crowd_of, reach_of }
+import ./helpers { all_within_a_step, crowd_of, reach_of }
 
 fn dealt(level: Level, seed: Int) -> Puzzle {
   var rng = random.new(seed)
@@ -23,20 +23,8 @@ test "the last four crowds take the neighbors of neighbors" {
 
 test "there, saying everything about the friend and their neighbors isn't enough" {
   made = dealt(each(Level.all.last_items(4)), each(0..5))
-  friend = made.everyone[made.friend]
-  var said = all_traits(friend)
-  for link in words.Link.all {
-    for near in made.everyone.filter(other => friend.is_placed(link, other)) {
-      said += [Word.also, Word.link(link)] + all_traits(near)
-    }
-  }
-
-  waving = crowd.wavers(made.everyone, said)
+  waving = crowd.wavers(made.everyone, all_within_a_step(made.everyone, made.friend))
   expect waving[made.friend] and waving.count(is_waving => is_waving) > 1
-}
-
-fn all_traits(person: Reveler) -> List<Word> {
-  costume.traits.filter(worn => person.costume.has(worn)).map(worn => Word.trait(worn))
 }
 
 test "a crowd that's too easy or too hard is refused" {

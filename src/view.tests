@@ -1,7 +1,7 @@
 // A Session runs the view with no terminal.
 import random
 import ./crowd
-import ./helpers { reach_of }
+import ./helpers { all_within_a_step, reach_of }
 import ./onlooker { Sight, look_at }
 import ./prose
 import ./puzzle { Level, Puzzle }
@@ -233,6 +233,16 @@ fn answer_on(screen: Str) -> Text {
   rest.cut('.').0
 }
 
+test "the tenth crowd shows all 32 revelers and all nineteen words on the smallest screen" {
+  var player = Player.at_crowd(7, 10)
+  screen = player.press("")
+  expect look_at(screen) == sight_of(player.state.game.current.puzzle, [])
+  expect look_at(screen).everyone.size == 32 and not screen.contains("…")
+
+  listed = screen.lines().flat_map(line => words.hear(line.cut_text("│").1 else ""))
+  expect listed == words.vocabulary and listed.size == 19
+}
+
 test "these crowds once docked points for following the advice" {
   (carnival, number, briefest, reach) = each((7, 3, 3, 0), (7, 6, 4, 1), (3, 10, 6, 2))
   var player = Player.at_crowd(u32(carnival), number)
@@ -258,7 +268,14 @@ test "in carnivals 1 to 40, the answers that are shown follow the advice and sco
   carnival = u32(each(1..=40))
   var learner = Player.at_crowd(carnival, 1), player = Player.at_crowd(carnival, 1)
   var counts = List<Int>(), reaches = List<Int>()
-  for _ in Level.all {
+  for number in 1..=10 {
+    if number >= 7 {
+      dealt = player.state.game.current.puzzle
+      seen = look_at(player.press(prose.tell(all_within_a_step(dealt.everyone, dealt.friend))))
+      expect seen.waving[dealt.friend] and seen.waving != seen.has_hearts
+      _ = player.press("\x15")
+    }
+
     answer = answer_on(learner.give_up())
     _ = learner.press("\r")
     counts.push(words.hear(answer).size)
