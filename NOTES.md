@@ -50,8 +50,9 @@ None.
   as a digit, a hyphen or an invisible character, comes between words.
 - Every known word costs the same, including `and`, and a word that's repeated.
 - A description that's over budget still makes people wave, but can't be sent.
-- What the messenger hears is shown on two lines, and any more is cut off with "…", as it is for a
-  chain of seven or so neighbors. All of the description still counts.
+- What the messenger hears is shown on two lines, in terser English if it needs the room. A
+  description within the budget is always shown whole. One that's over it may be cut off with "…",
+  but all of it still counts.
 - Each crowd shows how many words its briefest description has, and its budget is two or three more.
 - Giving up on a crowd earns nothing, and the carnival goes on. Nothing is saved between runs.
 - A terminal that's too small shows only a notice and ignores what's typed, and the game goes on

@@ -8,6 +8,10 @@ import ./prose
 import ./puzzle { Level }
 import ./round { Objection, Outcome, Round }
 import ./stage
+import ./words { Word }
+
+const hearing_rows = 2
+const hearing_columns = stage.width - 2  // There's a column of padding on each side.
 
 pub fn show(edit state: App) {
   heading(state.game)
@@ -53,14 +57,11 @@ fn describing(edit state: App) {
   })
 
   played = state.game.current
-  ui.column(height: :fixed(2), () => {
+  ui.column(height: :fixed(hearing_rows), () => {
     if played.said.is_empty() {
       ui.text(advice(played.puzzle.level), style: palette.muted)
     } else {
-      ui.styled_text([
-        Run { text: "The messenger hears: ", style: palette.muted },
-        Run { text: prose.tell(played.said), style: palette.plain },
-      ])
+      ui.styled_text(hearing(played.said))
     }
   })
 
@@ -78,6 +79,16 @@ fn describing(edit state: App) {
     ui.label(tally(played), style: palette.muted, width: :fill)
     ui.key_help()
   })
+}
+
+// What's cut off couldn't be typed back in, so a long description is told more tersely.
+fn hearing(said: [Word]) -> List<Run> {
+  var runs: List<Run> = [
+    Run { text: "The messenger hears: ", style: palette.muted },
+    Run { text: prose.tell(said), style: palette.plain },
+  ]
+  if tui.wrap(runs, hearing_columns).size > hearing_rows { runs[1].text = prose.tell_tersely(said) }
+  runs
 }
 
 fn example(level: Level) -> Text {

@@ -9,6 +9,15 @@ pub fn tell(said: [Word]) -> Text {
   said.split_where(word => word is :also).map(clause => tell_clause(clause)).join(", and is ")
 }
 
+// The same with fewer unknown words, for when there's little room.
+pub fn tell_tersely(said: [Word]) -> Text {
+  tell(said)
+    .replace(" who is", "")
+    .replace(", and is", ", and")
+    .replace("someone", "one")
+    .replace(" denies nothing", "")
+}
+
 // What has been said of one person. A denial is a look with its nots, such as "not a drummer".
 type Person { pronoun: Text = "someone", traits: List<Trait> = [], denials: List<Text> = [] }
 

@@ -59,6 +59,29 @@ test "the screen shows what was heard, and what it costs" {
   expect screen.contains("Words 2 of 4 · Briefest 1 · Purse 120 - 2×20 = 80")
 }
 
+fn heard_on(screen: Str) -> Text {
+  (_, some(rest)) = screen.cut_text("The messenger hears: ") else panic("nothing was heard")
+  rest.lines().first_items(2).join(" ").words().list().join(" ")
+}
+
+fn expect_heard_in_full(line: Str) {
+  heard = heard_on(Player().press(line))
+  expect words.hear(heard) == words.hear(prose.tell(words.hear(line))) and not heard.contains("…")
+}
+
+test "a long chain is told more tersely, so that it isn't cut off" {
+  expect heard_on(Player().press("right ".repeat(7))) == "right of one ".repeat(7).trim()
+}
+
+test "all that was heard is shown, up to the largest budget" (said: [words.Word; 9]) {
+  for count in 1..=9 { expect_heard_in_full(prose.tell(said[..count])) }
+}
+
+test "so it is for the words that take the most English" {
+  wordy = ["right", "crowned", "not", "and"]
+  expect_heard_in_full("{each(wordy)} {each(wordy)} ".repeat(4) + each(wordy))
+}
+
 test "a description that's refused can be mended" {
   var player = Player()
   expect player.press("red\r").contains("The messenger won't go. Your friend isn't waving.")
