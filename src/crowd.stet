@@ -1,6 +1,7 @@
 // The revelers, and which of them wave at a description.
 import ./costume { Costume }
 import ./meaning { fits, fits_clause, fits_denial, fits_later_clauses, singles_out, stands }
+import ./phrases
 import ./words { Link, Word }
 
 // The largest crowd fills an 80 by 24 terminal.
@@ -68,6 +69,19 @@ pub fn wavers(everyone: [Reveler], said: [Word]) -> List<Bool> {
   }
 
   in_both(clause, later)
+}
+
+// "not" before a single look, or before a link with no "and" after it, swaps who waves.
+pub proof fn denial_makes_the_others_wave(
+  everyone: [Reveler],
+  said: List<Word>,
+  denied: List<Word>,
+) {
+  require said is [:trait(_)] | [:link(_), ..], not said.has(Word.also)
+  require denied == [Word.deny] + said
+  claim every at in 0..everyone.size { wavers(everyone, denied)[at] != wavers(everyone, said)[at] }
+
+  phrases.lone_clause(everyone, said)
 }
 
 fn in_both(first: [Bool], second: [Bool]) -> List<Bool> {

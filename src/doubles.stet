@@ -1,7 +1,9 @@
 // A double is someone who can't be told from the friend without looking at their neighbors, or at
 // their neighbors' neighbors. Doubles are what make a crowd hard.
 import ./crowd { Reveler }
-import ./meaning { clause_reach, fits, fits_clause, fits_later_clauses, reach, singles_out, stands }
+import ./meaning {
+  clause_reach, fits, fits_clause, fits_denial, fits_later_clauses, reach, singles_out, stands,
+}
 import ./words { Link, Word }
 
 // Whether `double` wears what `friend` does, and so on through `depth` rings of neighbors. Neither
@@ -88,6 +90,12 @@ pub fn has_double(everyone: [Reveler], friend: Size, depth: Size) -> Bool {
   false
 }
 
+// Whether both fit the clause or neither does, with a "not" in front of it or without.
+spec fn fit_alike(everyone: [Reveler], first: Reveler, second: Reveler, said: [Word]) -> Bool {
+  fits_clause(everyone, first, said) == fits_clause(everyone, second, said)
+    and fits_denial(everyone, first, said) == fits_denial(everyone, second, said)
+}
+
 proof fn double_fits_clause(
   everyone: [Reveler],
   friend: Reveler,
@@ -95,20 +103,16 @@ proof fn double_fits_clause(
   depth: Int,
   said: [Word],
 ) {
-  claim if is_double(everyone, friend, double, depth)
-      and clause_reach(said) <= depth
-      and fits_clause(everyone, friend, said) {
-    fits_clause(everyone, double, said)
+  claim if is_double(everyone, friend, double, depth) and clause_reach(said) <= depth {
+    fit_alike(everyone, friend, double, said)
   }
 
   if said.size > 0 {
     double_fits_clause(everyone, friend, double, depth, said[1..])
     prove every near in everyone {
       every other in everyone {
-        if is_double(everyone, near, other, depth - 1)
-            and clause_reach(said[1..]) < depth
-            and fits_clause(everyone, near, said[1..]) {
-          fits_clause(everyone, other, said[1..])
+        if is_double(everyone, near, other, depth - 1) and clause_reach(said[1..]) < depth {
+          fit_alike(everyone, near, other, said[1..])
         }
       }
     } by {

@@ -54,6 +54,8 @@ pub spec fn stands(person: Reveler, link: Link, other: Reveler) -> Bool {
 
 // Whether the person fits the words as far as the first "and".
 pub spec fn fits_clause(everyone: [Reveler], person: Reveler, said: [Word]) -> Bool {
+  decreases said.size
+
   first = said.first() else return true
   match first {
     :trait(wanted) => shows(person, wanted) and fits_clause(everyone, person, said[1..])
@@ -68,6 +70,8 @@ pub spec fn fits_clause(everyone: [Reveler], person: Reveler, said: [Word]) -> B
 // The same, for the words that follow a "not". It denies one look, or else that there's any such
 // neighbor as the rest of the clause describes.
 pub spec fn fits_denial(everyone: [Reveler], person: Reveler, said: [Word]) -> Bool {
+  decreases said.size
+
   first = said.first() else return true
   match first {
     :trait(denied) => not shows(person, denied) and fits_clause(everyone, person, said[1..])

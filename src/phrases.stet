@@ -4,7 +4,7 @@ import ./crowd { Reveler }
 import ./groups {
   Group, group_of, group_where, in_both, in_either, is_in, max_group_size, same_members, without,
 }
-import ./meaning { clause_reach, fits, fits_clause, fits_later_clauses, reach, stands }
+import ./meaning { clause_reach, fits, fits_clause, fits_denial, fits_later_clauses, reach, stands }
 import ./words { Link, Word }
 
 part proofs/phrases
@@ -50,6 +50,8 @@ pub spec fn is_listed(listed: [Phrase], said: [Word]) -> Bool {
 
 // The words that put `word` in front of `rest`, with or without a "not".
 pub spec fn led_by(is_denied: Bool, word: Word, rest: [Word]) -> [Word] {
+  claim word is :also or clause_reach(result) == clause_reach(rest) + Int(word is :link(_))
+
   if is_denied { [Word.deny, word] + rest } else { [word] + rest }
 }
 
@@ -150,6 +152,7 @@ pub fn Lexicon.extensions(self, is_denied: Bool, rest: Phrase, max_reach: Size) 
 
   var longer = List<Phrase>()
   for done, (worn, wearers) in @wearers {
+    invariant every each in longer { is_clause(@everyone, each) and each.reach <= max_reach }
     invariant every (each, _) in @wearers[..done] {
       is_listed(longer, led_by(is_denied, :trait(each), rest.said))
     }
@@ -161,11 +164,13 @@ pub fn Lexicon.extensions(self, is_denied: Bool, rest: Phrase, max_reach: Size) 
     }
 
     proof same_members(phrase.group, clause_group(@everyone, phrase.said))
+    prove is_clause(@everyone, phrase)
     longer.push(phrase)
   }
 
   if rest.reach >= max_reach { return longer }
   for done, (link, placed) in @neighbors {
+    invariant every each in longer { is_clause(@everyone, each) and each.reach <= max_reach }
     invariant every (each, _) in @neighbors[..done] {
       is_listed(longer, led_by(is_denied, :link(each), rest.said))
     }
@@ -176,7 +181,9 @@ pub fn Lexicon.extensions(self, is_denied: Bool, rest: Phrase, max_reach: Size) 
       reach: rest.reach + 1,
     }
 
-    proof link_group(@everyone, link, placed, rest.said, phrase.group)
+    proof link_group(@everyone, link, placed, rest.said, placed_by_any(placed, rest.group))
+    proof same_members(phrase.group, clause_group(@everyone, phrase.said))
+    prove is_clause(@everyone, phrase)
     longer.push(phrase)
   }
 

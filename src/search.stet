@@ -7,6 +7,7 @@ import ./meaning { clause_reach, fits, fits_clause, reach, singles_out }
 import ./phrasebook { Phrasebook, has_phrase, picks_out }
 import ./phrases {
   Lexicon, Phrase, clause_group, fitting_group, is_accurate, is_clause, is_join, has_extensions,
+  led_by,
 }
 import ./words { Word }
 

@@ -52,6 +52,7 @@ pub proof fn and_means_both(everyone: [Reveler], first: [Word], last: [Word]) {
   spec both = first + [Word.also] + last
   claim every person in everyone {
     fits_clause(everyone, person, both) == fits_clause(everyone, person, first)
+      and fits_denial(everyone, person, both) == fits_denial(everyone, person, first)
   }
 
   claim every person in everyone {

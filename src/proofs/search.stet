@@ -126,6 +126,28 @@ spec fn stand_in(book: Phrasebook, group: Group, max_words: Int, max_reach: Int)
   )
 }
 
+// Whether the book is complete so far, and `offered` has each way to extend one of its clauses to
+// the next length.
+spec fn is_clause_offer(
+  everyone: [Reveler],
+  book: Phrasebook,
+  offered: [Phrase],
+  max_reach: Int,
+) -> Bool {
+  length = book.by_length.size
+  everyone.size <= max_group_size
+    and lists_clauses(everyone, book, max_reach)
+    and covers_clauses(everyone, book, max_reach)
+    and are_clauses(everyone, offered, length, max_reach)
+    and (length > 0 or offered.size > 0)
+    and (length < 1 or every rest in book.by_length[length - 1] {
+      has_extensions(offered, false, rest.said, max_reach)
+    })
+    and (length < 2 or every rest in book.by_length[length - 2] {
+      has_extensions(offered, true, rest.said, max_reach)
+    })
+}
+
 proof fn next_clauses_cover(
   everyone: [Reveler],
   before: Phrasebook,
@@ -133,49 +155,100 @@ proof fn next_clauses_cover(
   after: Phrasebook,
   max_reach: Int,
 ) {
-  require everyone.size <= max_group_size
-  require lists_clauses(everyone, before, max_reach), covers_clauses(everyone, before, max_reach)
-  require has_added(before, offered, after),
-    are_clauses(everyone, offered, before.by_length.size, max_reach)
-  require match before.by_length.last() {
-    none => offered.size > 0
-    some(shorter) => every rest in shorter { has_extensions(offered, false, rest.said, max_reach) }
-  }
-
+  require is_clause_offer(everyone, before, offered, max_reach), has_added(before, offered, after)
   claim covers_clauses(everyone, after, max_reach)
 
-  spec length = before.by_length.size
   prove every said: List<Word> {
-    if said.size <= length and not said.has(Word.also) and clause_reach(said) <= max_reach {
-      has_phrase(after.by_length, clause_group(everyone, said), said.size, clause_reach(said))
+    if said.size == before.by_length.size
+        and not said.has(Word.also)
+        and clause_reach(said) <= max_reach {
+      is_met(before, offered, clause_group(everyone, said), clause_reach(said))
     }
   } by {
-    if length > 0 and said.size == length {
-      // Put the first word in front of the book's stand-in for the rest. That's been offered, or is
-      // shorter and so was covered before.
-      spec rest = said[1..]
-      spec found = stand_in(before, clause_group(everyone, rest), rest.size, clause_reach(rest))
-      spec other = [said[0]] + found.1.said
-      prove is_clause(everyone, found.1) and found.1.said.size == found.0
-      same_rest(everyone, said, other)
-      if other.size == length {
-        match said[0] {
-          :trait(worn) => prove other == [Word.trait(worn)] + found.1.said
-          :link(link) => prove other == [Word.link(link)] + found.1.said
-          :also | :deny => {}
-        }
-
-        prove phrases.is_listed(offered, other)
-      }
-    }
+    next_clause_is_met(everyone, before, offered, said, max_reach)
   }
 }
 
-// Clauses that begin alike, and whose other words pick out the same group, do so too.
-proof fn same_rest(everyone: [Reveler], said: [Word], other: [Word]) {
-  require everyone.size <= max_group_size, said.size > 0, other.size > 0, said[0] == other[0]
-  require clause_group(everyone, said[1..]) == clause_group(everyone, other[1..])
-  claim clause_group(everyone, said) == clause_group(everyone, other)
+proof fn next_clause_is_met(
+  everyone: [Reveler],
+  book: Phrasebook,
+  offered: [Phrase],
+  said: [Word],
+  max_reach: Int,
+) {
+  require is_clause_offer(everyone, book, offered, max_reach)
+  require said.size == book.by_length.size, not said.has(Word.also), clause_reach(said) <= max_reach
+  claim is_met(book, offered, clause_group(everyone, said), clause_reach(said))
+
+  if said.size == 0 {
+    prove offered[0].said == said
+  } else if said[0] is not :deny {
+    prove said == led_by(false, said[0], said[1..])
+    extension_is_met(everyone, book, offered, false, said[0], said[1..], max_reach)
+  } else if said.size > 1 and said[1] is not :deny {
+    prove said == led_by(true, said[1], said[2..])
+    extension_is_met(everyone, book, offered, true, said[1], said[2..], max_reach)
+  } else {
+    // A "not" at the end, or two in a row, can be left out, and what's left was covered before.
+    rest = said[min(2, said.size)..]
+    groups.same_members(clause_group(everyone, said), clause_group(everyone, rest))
+    prove clause_group(everyone, said) == clause_group(everyone, rest)
+    prove clause_reach(said) == clause_reach(rest)
+  }
+}
+
+// Put the same words in front of the book's stand-in for the rest. That's been offered, or is
+// shorter and so was covered before.
+proof fn extension_is_met(
+  everyone: [Reveler],
+  book: Phrasebook,
+  offered: [Phrase],
+  is_denied: Bool,
+  word: Word,
+  rest: [Word],
+  max_reach: Int,
+) {
+  spec said = led_by(is_denied, word, rest)
+
+  require is_clause_offer(everyone, book, offered, max_reach), word is :trait(_) | :link(_)
+  require said.size == book.by_length.size, not rest.has(Word.also), clause_reach(said) <= max_reach
+
+  claim is_met(book, offered, clause_group(everyone, said), clause_reach(said))
+
+  (length, found) = stand_in(book, clause_group(everyone, rest), rest.size, clause_reach(rest))
+  other = led_by(is_denied, word, found.said)
+  prove is_clause(everyone, found) and found.said.size == length
+  same_rest(everyone, is_denied, word, rest, found.said)
+  if length == rest.size {
+    prove has_extensions(offered, is_denied, found.said, max_reach)
+    match word {
+      :trait(worn) => prove other == led_by(is_denied, :trait(worn), found.said)
+      :link(link) => prove other == led_by(is_denied, :link(link), found.said)
+      :also | :deny => {}
+    }
+
+    prove phrases.is_listed(offered, other)
+  } else {
+    prove has_phrase(book.by_length, clause_group(everyone, other), other.size, clause_reach(other))
+  }
+}
+
+// Clauses that begin alike up to a look or a link, and whose other words pick out the same group,
+// do so too.
+proof fn same_rest(everyone: [Reveler], is_denied: Bool, word: Word, rest: [Word], other: [Word]) {
+  require everyone.size <= max_group_size, word is :trait(_) | :link(_)
+  require clause_group(everyone, rest) == clause_group(everyone, other)
+  claim clause_group(everyone, led_by(is_denied, word, rest))
+    == clause_group(everyone, led_by(is_denied, word, other))
+
+  prove every person in everyone {
+    fits_clause(everyone, person, rest) == fits_clause(everyone, person, other)
+  }
+
+  groups.same_members(
+    clause_group(everyone, led_by(is_denied, word, rest)),
+    clause_group(everyone, led_by(is_denied, word, other)),
+  )
 }
 
 // Whether the books are complete so far, and `offered` has each clause and each join of the next
