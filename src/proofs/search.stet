@@ -181,19 +181,16 @@ proof fn next_clause_is_met(
   claim is_met(book, offered, clause_group(everyone, said), clause_reach(said))
 
   if said.size == 0 {
+    // The empty clause is the first that's offered.
     prove offered[0].said == said
   } else if said[0] is not :deny {
-    prove said == led_by(false, said[0], said[1..])
     extension_is_met(everyone, book, offered, false, said[0], said[1..], max_reach)
   } else if said.size > 1 and said[1] is not :deny {
-    prove said == led_by(true, said[1], said[2..])
     extension_is_met(everyone, book, offered, true, said[1], said[2..], max_reach)
   } else {
     // A "not" at the end, or two in a row, can be left out, and what's left was covered before.
     rest = said[min(2, said.size)..]
     groups.same_members(clause_group(everyone, said), clause_group(everyone, rest))
-    prove clause_group(everyone, said) == clause_group(everyone, rest)
-    prove clause_reach(said) == clause_reach(rest)
   }
 }
 
@@ -220,7 +217,6 @@ proof fn extension_is_met(
   prove is_clause(everyone, found) and found.said.size == length
   same_rest(everyone, is_denied, word, rest, found.said)
   if length == rest.size {
-    prove has_extensions(offered, is_denied, found.said, max_reach)
     match word {
       :trait(worn) => prove other == led_by(is_denied, :trait(worn), found.said)
       :link(link) => prove other == led_by(is_denied, :link(link), found.said)
@@ -228,8 +224,6 @@ proof fn extension_is_met(
     }
 
     prove phrases.is_listed(offered, other)
-  } else {
-    prove has_phrase(book.by_length, clause_group(everyone, other), other.size, clause_reach(other))
   }
 }
 
