@@ -59,6 +59,7 @@ fn pasted(text: Str) -> Text { "\x1b[200~{text}\x1b[201~" }
 fn Player.ramble(edit self) {
   @press(pasted("beside someone ".repeat(5000)), until: "Words 5000 of")
   @press("\r", until: "The messenger won't go. That's more words than the budget allows.")
+  @press("\x15" + pasted("not left of someone not red ".repeat(2500)), until: "Words 10000 of")
   @press("\x15" + pasted("um ".repeat(20_000)), until: "Words 0 of")
 }
 
