@@ -53,6 +53,7 @@ None.
 - What the messenger hears is shown on two lines, in terser English if it needs the room. A
   description within the budget is always shown whole. One that's over it may be cut off with "…",
   but all of it still counts.
+- In the last four crowds my friend is never in a corner, since `not` could say so in one step.
 - Each crowd shows how many words its briefest description has, and its budget is two or three more.
 - Giving up on a crowd earns nothing, and the carnival goes on. Nothing is saved between runs.
 - A terminal that's too small shows only a notice and ignores what's typed, and the game goes on

@@ -26,11 +26,14 @@ gives up on a crowd and shows its answer, and `q` quits.
 | About | Words |
 |-|-|
 | Looks | `tall` `short`, `crowned` `horned` `plumed`, `red` `blue` `green` `gold`, `drummer` `juggler` `piper` |
-| Neighbors | `beside` `above` `below`. The words after one of these are about that neighbor. |
+| Neighbors | `beside` `left` `right` `above` `below`. The words after one of these are about that neighbor. |
 | Your friend again | `and` |
+| Denying | `not`. Before a look, it denies that one look. Before a neighbor word, it denies everything up to the next `and`. |
 
 So in `beside a drummer above a piper`, it's the drummer who's above a piper. In `beside a drummer
-and above a piper`, it's your friend. Any other word is free and ignored, even "not".
+and above a piper`, it's your friend. Sides are as you see the screen, so `left of a drummer` is one
+place to the drummer's left. `not a red drummer` is a drummer whose mask isn't red, `not beside a red
+drummer` has no such neighbor, and `not above` is the bottom row. Any other word is free and ignored.
 
 There are ten crowds. In the first three, looks are enough. In the next three, someone is dressed
 just like your friend. In the last four, all that you can say of your friend's neighbors fits that
@@ -45,12 +48,16 @@ src/meaning.stet says what it is to spell a word, to fit a description and to si
   case. An unknown word adds nothing, so it costs nothing and doesn't change who waves.
 - **Waving.** The people who wave are exactly those who fit those words, or who fit the answer once
   you've given up.
+- **Not.** If your description is a single look, or starts with a neighbor word and has no `and`,
+  putting `not` in front makes exactly the other people wave.
 - **Following the advice is enough for 100 points.** Each crowd's answer uses looks alone in the
   first three, leads no farther than neighbors in the next three, and no farther than neighbors of
   neighbors in the last four. Sending its words earns 100 and the star. In those last seven your
-  friend has a double, and no description of any length singles them out without leading that far.
+  friend has a double, and no description of any length, in any of the nineteen words, singles them
+  out without leading that far.
 - **The briefest is the briefest.** Each crowd's answer singles out your friend in as many words as
-  its level says, and no description does it in fewer, however far it leads.
+  its level says, and no description does it in fewer, whichever words it uses and however far it
+  leads.
 - **Winning.** Sending your line wins exactly when its known words are within the budget, and fit
   your friend and nobody else. Otherwise it costs nothing, and the messenger's reason is true.
 - **Points.** A win earns 100, less 20 for each word beyond the briefest, so it's never over 100 and
@@ -65,7 +72,8 @@ src/meaning.stet says what it is to spell a word, to fit a description and to si
 - They begin at App's methods, such as `describe`, `send` and `move_on`, and end at the state that
   those leave. Which key calls which, the editing of the line, and all that's drawn are only tested.
 - They're about calls that return. That dealing ends is only tested. Crowds are dealt at random
-  until one suits the level, and it's proved that none that suits is refused.
+  until one suits the level, and it's proved that none that suits is refused. To get there sooner,
+  the tenth repeats the costumes around your friend somewhere else.
 - That the libraries don't panic, and that the one `panic` in src/prose.stet is never reached, are
   only tested.
 - They take how each word is spelled from the code, and a test compares that with the table above.
@@ -80,6 +88,9 @@ None of the rules above relies on a check at run time.
 - That each crowd shows the right advice, budget and briefest count, and that the remarks and the
   purse under it agree with the arms and the words.
 - That each mask is the color that its word says.
+- That all nineteen words and the whole help fit at 80 by 24.
+- That "The messenger hears" shows what each `not` denies, isn't cut off within the budget, and
+  costs the same and makes the same people wave when it's typed back in.
 - That the screen shows the answer, and that as it's put into English it leads just as far and can
   be typed back in at the same cost. That's played for every crowd of carnivals 1 to 40.
 - That a carnival's number gives the same crowds each time.
