@@ -1,7 +1,11 @@
 # Notes
 
 ## Open questions about the spec
-None.
+- **Should a tip let a crowd earn 110?** The briefest description leaves 110 in a purse that has a
+  tip, but rule 9 says that a crowd earns at most 100, and the ticket for tips neither names that
+  rule nor has such a case. So the rule is kept: that description is offered 100, and earns 100, the
+  star and the next tip. A tip therefore adds nothing to a second star in a row, and a perfect score
+  is still 1000. Paying 110 would make it 1090.
 
 ## Rules that must always hold
 1. The people who wave are exactly those who fit my description.
@@ -22,6 +26,8 @@ None.
     briefest count.
 11. If my description is a single look, or starts with a neighbor word and has no `and`, then putting
     `not` in front makes exactly the other people wave.
+12. A crowd has a tip exactly when I earned a star in the crowd just before it, in the same carnival.
+13. When I find my friend, I earn just the points that the screen offered for that description.
 
 ## Other rules
 - A description follows the advice when it leads no farther than its crowd calls for. Each neighbor
@@ -31,6 +37,11 @@ None.
   and earns by its number of words. "Briefest" is the least over all descriptions, however far they
   lead.
 - Trying is free. I pay only for the description that finds my friend.
+- A tip puts 10 more points in its crowd's purse. It reaches my score only as part of that crowd's
+  points, so giving up loses it.
+- The heading says "Tip 10" only until that crowd ends. A star in the tenth says nothing of a tip.
+- Where a tip would take a crowd's points over 100, the purse reads "150 - 2×20 = 100 max". With
+  fewer words than the briefest, which can't find my friend, it shows all that's left, tip included.
 - "mask" is an unknown word, and so is free: "tall red mask beside a drummer" costs four words.
 - `and` always goes back to my friend, so in "beside a drummer and a piper" my friend is the piper.
 - Someone "left of a drummer" stands one place to that drummer's left, as I see the screen.
