@@ -1,7 +1,7 @@
 // The state of the interface, and what the player can do to it. The screens can change the game
 // only through these methods.
 import ./game { Game, is_at_start, is_next_crowd, is_same_crowd, total }
-import ./round { is_described, is_given_up, is_sent, is_winning }
+import ./round { fair_points, is_described, is_given_up, is_sent, is_winning }
 
 pub type Screen = welcome | playing | menu | scores
 
@@ -58,7 +58,7 @@ pub fn App.send(edit self) {
   // A win is paid just once, and anything else is free.
   claim total(@game) - total(old @game)
     == if played.outcome is none and is_winning(played) {
-      100 - 20 * (played.said.size - played.puzzle.level.briefest)
+      fair_points(played.puzzle.level, played.has_tip, played.said.size)
     } else {
       0
     }

@@ -12,11 +12,19 @@ pub type Game {
 }
   // Each level before this one has just one outcome, which is in its place and fair for that level.
   claim @earlier.size == Int(@current.puzzle.level)
-  claim every at, outcome in @earlier { is_fair(Level.all[at], outcome) }
+  claim every at, outcome in @earlier {
+    is_fair(Level.all[at], follows_a_star(@earlier, at), outcome)
+  }
+  // A crowd has a tip exactly when the one just before it earned a star.
+  claim @current.has_tip == follows_a_star(@earlier, @earlier.size)
   claim fills_the_steps(@current.puzzle.everyone, @current.puzzle.level)
 
+spec fn follows_a_star(outcomes: [Outcome], at: Int) -> Bool {
+  outcomes.get(at - 1) is some(previous) and previous.is_briefest()
+}
+
 pub spec fn is_at_start(carnival: Game) -> Bool {
-  carnival.earlier.is_empty() and is_fresh(carnival.current)
+  carnival.earlier.is_empty() and is_fresh(carnival.current) and not carnival.current.has_tip
 }
 
 // Whether nothing but the current round has changed.
@@ -46,12 +54,12 @@ pub fn random_seed() -> u32 { u32(Random.below(1 << 32)) }
 pub fn Game.new(seed: u32) -> Game {
   claim is_at_start(result) and result.seed == seed
 
-  Game { seed, earlier: [], current: start_round(seed, Level.all[0]) }
+  Game { seed, earlier: [], current: start_round(seed, Level.all[0], has_tip: false) }
 }
 
-fn start_round(seed: u32, level: Level) -> Round {
+fn start_round(seed: u32, level: Level, has_tip: Bool) -> Round {
   var rng = random.stream(seed, Int(level))
-  Round.new(Puzzle.deal(level, edit rng))
+  Round.new(Puzzle.deal(level, edit rng), has_tip)
 }
 
 pub fn Game.describe(edit self, line: Str) {
@@ -96,11 +104,17 @@ pub fn Game.is_over(self) -> Bool {
   @outcomes().size == Level.all.size
 }
 
+// Whether this crowd has ended with a star, and there's another for the tip to go to.
+pub fn Game.has_earned_tip(self) -> Bool {
+  @current.outcome is some(outcome) and outcome.is_briefest() and not @is_over()
+}
+
 pub fn Game.next_crowd(edit self) {
   require @current.outcome is not none and not @is_over()
   claim is_next_crowd(old self, self)
   claim @outcomes() == (old self).outcomes() and total(self) == total(old self)
 
   earlier = @outcomes()
-  self = Game { seed: @seed, current: start_round(@seed, Level.all[earlier.size]), earlier }
+  current = start_round(@seed, Level.all[earlier.size], has_tip: @has_earned_tip())
+  self = Game { seed: @seed, earlier, current }
 }

@@ -28,6 +28,18 @@ test "each crowd is counted once, as soon as it ends" {
   expect game.outcomes() == [:found(2, 80), :gave_up, :found(3, 100)] and game.score() == 180
 }
 
+test "only a star tips the next crowd, and tips don't pile up" {
+  var game = Game.new(1), tips = List<Bool>()
+  for extra in ["", "", "", "and", "and", ""] {
+    tips.push(game.current.has_tip)
+    game.answer(extra)
+    game.next_crowd()
+  }
+
+  expect tips == [false, true, true, true, false, false]
+  expect game.outcomes().map(outcome => outcome.points()) == [100, 100, 100, 90, 80, 100]
+}
+
 // Players are told to ask for a carnival by its number, so a change to dealing shouldn't go unseen.
 test "carnival 7 has the same crowds each time" {
   var game = Game.new(7), seen = List<Text>()

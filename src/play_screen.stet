@@ -119,7 +119,11 @@ fn tally(played: Round) -> Text {
   used = played.said.size
   counts = "Words {used} of {level.budget} · Briefest {level.briefest}"
   if used > level.budget { return counts }
-  "{counts} · Purse {round.purse(level)} - {used}×{round.word_price} = {played.points_on_offer()}"
+
+  purse = round.purse(level, played.has_tip)
+  offer = played.points_on_offer()
+  cap = if offer < played.left_in_purse() { " max" } else { "" }
+  "{counts} · Purse {purse} - {used}×{round.word_price} = {offer}{cap}"
 }
 
 fn ended(edit state: App, outcome: Outcome) {

@@ -6,9 +6,13 @@ import ./words { Word }
 
 pub const word_price = 20
 pub const best_points = 100
+pub const tip_points = 10
 
-// Words are paid for out of a purse, which the briefest description leaves `best_points` in.
-pub fn purse(level: Level) -> Int { best_points + word_price * level.briefest }
+// Words are paid for out of a purse. The briefest description leaves `best_points` and any tip.
+pub fn purse(level: Level, has_tip: Bool) -> Int {
+  tip = if has_tip { tip_points } else { 0 }
+  best_points + word_price * level.briefest + tip
+}
 
 pub type Outcome = found(word_count: Size, points: Int) | gave_up
 
@@ -21,16 +25,21 @@ pub fn Outcome.points(self) -> Int {
 
 pub fn Outcome.is_briefest(self) -> Bool { @points() == best_points }
 
-// Whether this is how a crowd at this level can end. The numbers are README.md's, and not the
-// constants above, so that a slip in those is caught.
-pub spec fn is_fair(level: Level, outcome: Outcome) -> Bool {
-  :found(word_count, points) = outcome else return true
-  level.briefest <= word_count <= level.budget
-    and points == 100 - 20 * (word_count - level.briefest)
+// What a win earns. The numbers are README.md's, and not the constants above, so that a slip in
+// those is caught.
+pub spec fn fair_points(level: Level, has_tip: Bool, word_count: Int) -> Int {
+  extra_words = word_count - level.briefest
+  100 - 20 * extra_words + if has_tip and extra_words > 0 { 10 } else { 0 }
 }
 
-pub proof fn fewer_words_earn_more(level: Level, shorter: Outcome, longer: Outcome) {
-  require is_fair(level, shorter), is_fair(level, longer)
+// Whether this is how a crowd at this level can end.
+pub spec fn is_fair(level: Level, has_tip: Bool, outcome: Outcome) -> Bool {
+  :found(word_count, points) = outcome else return true
+  level.briefest <= word_count <= level.budget and points == fair_points(level, has_tip, word_count)
+}
+
+pub proof fn fewer_words_earn_more(level: Level, has_tip: Bool, shorter: Outcome, longer: Outcome) {
+  require is_fair(level, has_tip, shorter), is_fair(level, has_tip, longer)
   claim if shorter is :found(fewer, _) and longer is :found(more, _) and fewer < more {
     shorter.points() > longer.points()
   }
@@ -41,6 +50,7 @@ pub type Objection = over_budget | nobody_fits | friend_doesnt_fit | others_fit(
 
 pub type Round {
   pub readonly puzzle: Puzzle,
+  pub readonly has_tip: Bool,
   pub readonly line: Text,
   pub readonly said: List<Word>,
   pub readonly waving: List<Bool>,
@@ -57,9 +67,9 @@ pub type Round {
   claim if @outcome is some(:found(word_count, points)) {
     singles_out(@puzzle.everyone, @puzzle.friend, @said)
       and word_count == @said.size <= @puzzle.level.budget
-      and points == purse(@puzzle.level) - word_price * word_count
+      and points == min(purse(@puzzle.level, @has_tip) - word_price * word_count, best_points)
   }
-  claim if @outcome is some(ended) { is_fair(@puzzle.level, ended) }
+  claim if @outcome is some(ended) { is_fair(@puzzle.level, @has_tip, ended) }
   // Finding the friend is always better than giving up, and never earns more than 100.
   claim if @outcome is some(:found(_, points)) { 0 < points <= 100 }
 
@@ -78,22 +88,26 @@ pub spec fn is_winning(played: Round) -> Bool {
     and said.size <= played.puzzle.level.budget
 }
 
+spec fn is_same_deal(before: Round, after: Round) -> Bool {
+  after.puzzle == before.puzzle and after.has_tip == before.has_tip
+}
+
 // The next four say what each of the player's moves does. Game and App claim them too.
 pub spec fn is_fresh(played: Round) -> Bool { played.outcome is none and played.line == "" }
 
 pub spec fn is_described(before: Round, line: Str, after: Round) -> Bool {
   if before.outcome is not none { return after == before }
-  after.puzzle == before.puzzle and after.line == line and after.outcome is none
+  is_same_deal(before, after) and after.line == line and after.outcome is none
 }
 
 pub spec fn is_sent(before: Round, after: Round) -> Bool {
   if before.outcome is not none or not is_winning(before) { return after == before }
-  after.puzzle == before.puzzle and after.line == before.line and after.outcome is some(:found(..))
+  is_same_deal(before, after) and after.line == before.line and after.outcome is some(:found(..))
 }
 
 pub spec fn is_given_up(before: Round, after: Round) -> Bool {
   if before.outcome is not none { return after == before }
-  after.puzzle == before.puzzle and after.outcome == :gave_up
+  is_same_deal(before, after) and after.outcome == :gave_up
 }
 
 // Following the advice costs nothing. The answer follows it, and a line in which the messenger
@@ -108,11 +122,12 @@ pub proof fn advice_earns_100(before: Round, after: Round) {
   claim after.outcome is some(ended) and ended.points() == 100 and ended.is_briefest()
 }
 
-pub fn Round.new(take dealt: Puzzle) -> Round {
+pub fn Round.new(take dealt: Puzzle, has_tip: Bool = false) -> Round {
   claim is_fresh(result) and result.said.is_empty() and result.puzzle == old dealt
+  claim result.has_tip == has_tip
 
   waving = crowd.wavers(dealt.everyone, [])
-  Round { puzzle: dealt, line: "", said: [], waving, outcome: none }
+  Round { puzzle: dealt, has_tip, line: "", said: [], waving, outcome: none }
 }
 
 // Replaces the description, unless the round is over.
@@ -146,8 +161,14 @@ pub fn Round.objection(self) -> Objection? {
   if @waving[@puzzle.friend] { :others_fit(count - 1) } else { :friend_doesnt_fit }
 }
 
-// What's left in the purse if this description finds the friend.
-pub fn Round.points_on_offer(self) -> Int { purse(@puzzle.level) - word_price * @said.size }
+pub fn Round.left_in_purse(self) -> Int { purse(@puzzle.level, @has_tip) - word_price * @said.size }
+
+// What this description earns if it finds the friend, which even a tip can't take over
+// `best_points`. One that's too brief to find them just shows what's left to spend.
+pub fn Round.points_on_offer(self) -> Int {
+  left = @left_in_purse()
+  if @said.size < @puzzle.level.briefest { left } else { min(left, best_points) }
+}
 
 // Ends the round if the messenger takes the description. Otherwise nothing changes.
 pub fn Round.send(edit self) {

@@ -1,9 +1,9 @@
 import ./helpers { crowd_of }
 
 // The friend is the tall red mask on the left. That takes two words, and the budget is four.
-fn round_after(line: Str) -> Round {
+fn round_after(line: Str, has_tip: Bool = false) -> Round {
   everyone = crowd_of(["tall red, tall gold, red, tall green"])
-  var round = Round.new(Puzzle.of(:market, everyone, 0) else panic("it suits the level"))
+  var round = Round.new(Puzzle.of(:market, everyone, 0) else panic("it suits the level"), has_tip)
   round.describe(line)
   round.send()
   round
@@ -13,6 +13,12 @@ test "the briefest description earns 100, and each word more costs 20" {
   expect round_after("tall red").outcome == :found(2, 100)
   expect round_after("tall red juggler").outcome == :found(3, 80)
   expect round_after("tall red beside gold").outcome == :found(4, 60)
+}
+
+test "a tip adds 10 to a win, but never takes it over 100 or earns it a star" {
+  (line, points) = each(("tall red", 100), ("tall red juggler", 90), ("tall red beside gold", 70))
+  ended = round_after(line, has_tip: true).outcome else panic("it wins")
+  expect ended.points() == points and ended.is_briefest() == (line == "tall red")
 }
 
 test "unknown words cost neither points nor budget" {

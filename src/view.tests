@@ -405,6 +405,8 @@ type Model {
   line: Text = "",
   ending: Ending? = none,
   score: Int = 0,
+  tip: Int = 0,
+  has_star: Bool = false,
   page: Page = :crowd,
 }
 
@@ -424,7 +426,11 @@ fn Model.press(edit self, key: Char, dealt: Puzzle) {
     :crowd if @ending is none => @edit_line(key, dealt)
     :crowd if key != '\r' => {}
     :crowd if @number == 10 => @page = :scores
-    :crowd => self = Model { number: @number + 1, score: @score }
+    :crowd => self = Model {
+      number: @number + 1,
+      score: @score,
+      tip: if @has_star { 10 } else { 0 },
+    }
   }
 }
 
@@ -437,7 +443,8 @@ fn Model.edit_line(edit self, key: Char, dealt: Puzzle) {
       sight = sight_of(dealt, said)
       if sight.waving == sight.has_hearts and said.size <= dealt.level.budget {
         @ending = :won
-        @score += 100 - 20 * (said.size - dealt.answer.size)
+        @has_star = said.size == dealt.answer.size
+        @score += min(100 + @tip - 20 * (said.size - dealt.answer.size), 100)
       }
     }
     else => @line.push_char(key)
@@ -454,13 +461,13 @@ fn Model.check(self, screen: Str, dealt: Puzzle) {
       expect screen.contains("Found in") == (@ending == :won)
       said = if @ending == :gave_up { dealt.answer } else { words.hear(@line) }
       expect look_at(screen) == sight_of(dealt, said)
-      if @ending is none { check_remarks(screen, dealt, said.size) }
+      if @ending is none { check_remarks(screen, dealt, said.size, @tip) }
     }
   }
 }
 
 // What's written under the crowd has to agree with the arms that can be seen.
-fn check_remarks(screen: Str, dealt: Puzzle, used: Size) {
+fn check_remarks(screen: Str, dealt: Puzzle, used: Size, tip: Int) {
   seen = look_at(screen)
   raised = seen.waving.count(is_waving => is_waving)
   remark: Text = if used > dealt.level.budget {
@@ -477,15 +484,21 @@ fn check_remarks(screen: Str, dealt: Puzzle, used: Size) {
 
   expect screen.contains(remark) and screen.contains("Words {used} of {dealt.level.budget} ")
 
-  left = 100 - 20 * (used - dealt.answer.size)
-  expect screen.contains(" - {used}×20 = {left} ") == (used <= dealt.level.budget)
+  purse = 100 + 20 * dealt.answer.size + tip
+  offer: Text = if tip > 0 and used == dealt.answer.size {
+    "100 max"
+  } else {
+    "{purse - 20 * used}"
+  }
+
+  expect screen.contains("Purse {purse} - {used}×20 = {offer}  ") == (used <= dealt.level.budget)
 }
 
 test "the remarks under the crowd are right for each count of words and of wavers" {
   var player = Player()
   line = each("", "blue", "red", "red blue", "blue ".repeat(4), "blue ".repeat(5))
   screen = player.press(line)
-  check_remarks(screen, player.state.game.current.puzzle, words.hear(line).size)
+  check_remarks(screen, player.state.game.current.puzzle, words.hear(line).size, tip: 0)
 }
 
 type Step = say(words.Word) | mumble | erase | clear | enter | escape | letter_g | answer | pad
