@@ -37,10 +37,15 @@ pub fn show(edit state: App) {
 }
 
 fn heading(carnival: Game) {
-  level = carnival.current.puzzle.level
+  played = carnival.current
+  level = played.puzzle.level
   ui.row(gap: 2, padding: (1, 0), () => {
     ui.label(level.title, style: palette.accent)
     ui.label("Crowd {Int(level) + 1} of {Level.all.size}", style: palette.muted)
+    if played.has_tip and played.outcome is none {
+      ui.label("Tip {round.tip_points}", style: palette.accent)
+    }
+
     ui.spacer()
     ui.label("Score {carnival.score()}", style: palette.strong)
   })
@@ -143,6 +148,10 @@ fn ended(edit state: App, outcome: Outcome) {
       ui.text("★ It can't be said any more briefly.")
     } else {
       ui.text("In {answer.size.with_noun("word", "words")}, your friend is: {prose.tell(answer)}.")
+    }
+
+    if state.game.has_earned_tip() {
+      ui.text("The messenger tips you {round.tip_points} for the next crowd.")
     }
   })
 

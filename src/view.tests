@@ -8,6 +8,8 @@ import ./puzzle { Level, Puzzle }
 import ./search
 import ./words
 
+const tip_notice = "The messenger tips you 10 for the next crowd."
+
 type Player { state: App, session: ui.Session }
 
 // In this carnival's first crowd, the friend is the only blue mask, and one of six who are tall.
@@ -457,7 +459,10 @@ fn Model.check(self, screen: Str, dealt: Puzzle) {
     :menu => expect screen.contains("back to the crowd")
     :crowd => {
       heading = screen.lines()[0].words().list().join(" ")
-      expect heading == "{Level.all[@number - 1].title} Crowd {@number} of 10 Score {@score}"
+      tip = if @tip > 0 and @ending is none { " Tip 10" } else { "" }
+      expect heading == "{Level.all[@number - 1].title} Crowd {@number} of 10{tip} Score {@score}"
+      expect screen.contains("★") == @has_star
+      expect screen.contains(tip_notice) == (@has_star and @number < 10)
       expect screen.contains("Found in") == (@ending == :won)
       said = if @ending == :gave_up { dealt.answer } else { words.hear(@line) }
       expect look_at(screen) == sight_of(dealt, said)
@@ -537,6 +542,15 @@ fn play_beside_model(seed: u32, steps: [Step]) -> List<Int> {
 
 test "the screen agrees with a plain model of the carnival" (seed: u32, steps: List<Step>) {
   _ = play_beside_model(seed, steps.first_items(40))
+}
+
+test "it agrees on the tips, however three crowds in a row end" {
+  endings: List<List<Step>> = [
+    [:answer, :enter, :enter],
+    [:answer, :pad, :enter, :enter],
+    [:escape, :letter_g, :enter],
+  ]
+  _ = play_beside_model(7, each(endings) + each(endings) + each(endings))
 }
 
 // Generated steps seldom get past the first few crowds.
