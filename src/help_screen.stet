@@ -6,7 +6,7 @@ import ./costume { Costume }
 import ./crowd { Reveler }
 import ./figure
 import ./palette
-import ./round { best_points, word_price }
+import ./round { best_points, tip_points, word_price }
 import ./stage
 
 const friend = Costume { height: :tall, hat: :plumed, mask: :red, role: :piper }
@@ -53,10 +53,14 @@ fn page(is_offbeat: Bool, keys: fn()) {
   ui.label("D E S C R I B E   Y O U R   F R I E N D", style: palette.accent, align: :center)
   ui.styled_text(stage.bunting())
   ui.column(height: :fill, gap: 1, padding: (2, 0), () => {
-    ui.canvas(height: :fixed(figure.height), (edit frame) => draw_troupe(edit frame, is_offbeat))
-    ui.text(
-      "Your friend is somewhere in the carnival, marked ♥ for you alone, and a messenger needs a description. As you type, everyone who fits it waves. When only your friend is waving, press Enter."
-    )
+    // There's no row to spare for a gap under the troupe.
+    ui.column(() => {
+      ui.canvas(height: :fixed(figure.height), (edit frame) => draw_troupe(edit frame, is_offbeat))
+      ui.text(
+        "Your friend is somewhere in the carnival, marked ♥ for you alone, and a messenger needs a description. As you type, everyone who fits it waves. When only your friend is waving, press Enter."
+      )
+    })
+
     ui.column(() => {
       for (typed, meaning) in examples {
         ui.row(() => {
@@ -67,7 +71,7 @@ fn page(is_offbeat: Bool, keys: fn()) {
     })
 
     ui.text(
-      "Each word takes {word_price} points from your purse, and the briefest description leaves you {best_points}. Each crowd has a word budget. The messenger knows only the words that are listed next to the crowd. Any other word is free and ignored."
+      "Each word takes {word_price} points from your purse, and the briefest description leaves you {best_points}. Each crowd has a word budget. The messenger knows only the words that are listed next to the crowd. Any other word is free and ignored. A star earns a tip of {tip_points} for the next purse, but no crowd pays over {best_points}."
     )
   })
 

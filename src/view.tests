@@ -175,6 +175,11 @@ test "the help has examples of not and of the sides, and all of its keys" {
   )
 }
 
+test "the welcome and the menu both explain the tip" {
+  screen = Player.at_welcome().press(each("", "\r\x1b"))
+  expect screen.contains("A star earns a tip of 10 for the next purse, but no crowd pays over 100.")
+}
+
 test "the menu keeps the description" {
   var player = Player()
   expect player.press("tall\x1b").contains("give up this crowd")
