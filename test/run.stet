@@ -78,6 +78,7 @@ fn main() {
   with_game((edit player) => {
     for at, answer in answers {
       player.press("\r", until: "Crowd {at + 1} of")
+      if at > 0 { player.press("", until: "Tip 10") }
       if at == crowds - 1 { player.ramble() }
       player.press("{answer}\r", until: "for 100 points")
     }
