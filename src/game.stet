@@ -111,7 +111,7 @@ pub fn Game.has_earned_tip(self) -> Bool {
 
 pub fn Game.next_crowd(edit self) {
   require @current.outcome is not none and not @is_over()
-  claim is_next_crowd(old self, self)
+  claim is_next_crowd(old self, self) and @current.has_tip == (old self).has_earned_tip()
   claim @outcomes() == (old self).outcomes() and total(self) == total(old self)
 
   earlier = @outcomes()

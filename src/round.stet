@@ -122,6 +122,13 @@ pub proof fn advice_earns_100(before: Round, after: Round) {
   claim after.outcome is some(ended) and ended.points() == 100 and ended.is_briefest()
 }
 
+// A win earns just what was on offer for that description.
+pub proof fn offer_is_paid(before: Round, after: Round) {
+  require before.outcome is none, is_winning(before), is_sent(before, after)
+
+  claim after.outcome is some(ended) and ended.points() == before.points_on_offer()
+}
+
 pub fn Round.new(take dealt: Puzzle, has_tip: Bool = false) -> Round {
   claim is_fresh(result) and result.said.is_empty() and result.puzzle == old dealt
   claim result.has_tip == has_tip
