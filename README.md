@@ -41,6 +41,10 @@ double too, and you need the neighbors of neighbors. The briefest description ea
 each word more costs 20, up to the crowd's word budget. Following a crowd's advice is always enough
 for 100, though a description may lead as far as you like.
 
+The briefest description also earns a star, and the messenger tips you 10, which goes in the next
+crowd's purse alone. No crowd earns more than 100, so a tip helps only if you need more words there
+than the briefest: one more earns 90, and not 80.
+
 ## What's proved
 src/meaning.stet says what it is to spell a word, to fit a description and to single someone out.
 
@@ -60,9 +64,13 @@ src/meaning.stet says what it is to spell a word, to fit a description and to si
   leads.
 - **Winning.** Sending your line wins exactly when its known words are within the budget, and fit
   your friend and nobody else. Otherwise it costs nothing, and the messenger's reason is true.
-- **Points.** A win earns 100, less 20 for each word beyond the briefest, so it's never over 100 and
-  always more than nothing. It gets the star exactly when nothing is briefer. Giving up earns
-  nothing, and a crowd that has ended can't be changed.
+- **Points.** A win earns 100, less 20 for each word beyond the briefest. A tip adds 10 unless
+  it's the briefest, so it's never over 100 and always more than nothing. It gets the star exactly
+  when nothing is briefer. Giving up earns nothing, and a crowd that has ended can't be changed.
+- **The offer.** A win earns just the points that were on offer for that description. That the
+  screen shows that offer is only tested.
+- **Tips.** A crowd has a tip exactly when the one just before it, in the same carnival, earned a
+  star. The score moves only when you find your friend.
 - **The carnival.** The ten levels are played once each and in order, with one reveler in each
   place. A crowd has to be won or given up before the next, and the last before the scores. The
   score is the sum of their points, with each counted once.
@@ -87,6 +95,7 @@ None of the rules above relies on a check at run time.
   reveler's place, costume, hearts and arms are read back off the screen, without color.
 - That each crowd shows the right advice, budget and briefest count, and that the remarks and the
   purse under it agree with the arms and the words.
+- That a tip is told of under the star, except in the tenth crowd, and shown in the next heading.
 - That each mask is the color that its word says.
 - That all nineteen words and the whole help fit at 80 by 24.
 - That "The messenger hears" shows what each `not` denies, isn't cut off within the budget, and
