@@ -46,7 +46,10 @@ crowd's purse alone. No crowd earns more than 100, so a tip helps only if you ne
 than the briefest: one more earns 90, and not 80.
 
 ## What's proved
-src/meaning.stet says what it is to spell a word, to fit a description and to single someone out.
+These rules are proved of the game's state. That the keys lead to it and that the screen shows it,
+from the waving arms to the points on offer, is only tested. src/meaning.stet says what it is to
+spell a word, to fit a description and to single someone out. A crowd's *answer* is the description
+that you're shown if you give up.
 
 - **Hearing.** The messenger hears exactly the known words in your line, in order and in either
   case. An unknown word adds nothing, so it costs nothing and doesn't change who waves.
@@ -54,24 +57,23 @@ src/meaning.stet says what it is to spell a word, to fit a description and to si
   you've given up.
 - **Not.** If your description is a single look, or starts with a neighbor word and has no `and`,
   putting `not` in front makes exactly the other people wave.
-- **Following the advice is enough for 100 points.** Each crowd's answer uses looks alone in the
-  first three, leads no farther than neighbors in the next three, and no farther than neighbors of
-  neighbors in the last four. Sending its words earns 100 and the star. In those last seven your
-  friend has a double, and no description of any length, in any of the nineteen words, singles them
-  out without leading that far.
-- **The briefest is the briefest.** Each crowd's answer singles out your friend in as many words as
-  its level says, and no description does it in fewer, whichever words it uses and however far it
-  leads.
+- **Following the advice is enough for 100 points.** The answer uses looks alone in the first three
+  crowds, leads no farther than neighbors in the next three, and no farther than neighbors of
+  neighbors in the last four. Sending its words earns 100 and the star.
+- **Later crowds need neighbors.** In the last seven your friend has a double. No description,
+  however long, singles them out without a neighbor, or in the last four, a neighbor's neighbor.
+- **The briefest is the briefest.** The answer singles out your friend in that crowd's briefest
+  count, which is within its budget. No description does it in fewer words, whichever it uses and
+  however far it leads.
 - **Winning.** Sending your line wins exactly when its known words are within the budget, and fit
   your friend and nobody else. Otherwise it costs nothing, and the messenger's reason is true.
-- **Points.** A win earns 100, less 20 for each word beyond the briefest. A tip adds 10 unless
-  it's the briefest, so it's never over 100 and always more than nothing. It gets the star exactly
-  when nothing is briefer. Giving up earns nothing, and a crowd that has ended can't be changed.
-- **The offer.** A win earns just the points that were on offer for that description. That the
-  screen shows that offer is only tested.
+- **Points.** A win in the briefest count earns 100 and the star, with or without a tip. A longer
+  one earns no star, and 100 less 20 for each extra word, plus 10 if the crowd has a tip. That's
+  always more than giving up, which earns nothing. A crowd that has ended can't be changed.
+- **The offer.** A win earns just the points that were on offer for that description.
 - **Tips.** A crowd has a tip exactly when the one just before it, in the same carnival, earned a
   star. The score moves only when you find your friend.
-- **The carnival.** The ten levels are played once each and in order, with one reveler in each
+- **The carnival.** The ten crowds are played once each and in order, with one reveler in each
   place. A crowd has to be won or given up before the next, and the last before the scores. The
   score is the sum of their points, with each counted once.
 - **No slips.** No index, sum or conversion in the game's own code can fail, on any screen.
@@ -79,22 +81,21 @@ src/meaning.stet says what it is to spell a word, to fit a description and to si
 ### Where the proofs stop
 - They begin at App's methods, such as `describe`, `send` and `move_on`, and end at the state that
   those leave. Which key calls which, the editing of the line, and all that's drawn are only tested.
-- They're about calls that return. That dealing ends is only tested. Crowds are dealt at random
-  until one suits the level, and it's proved that none that suits is refused. To get there sooner,
-  the tenth repeats the costumes around your friend somewhere else.
+- They don't say that the game never hangs. That dealing a crowd ends is only tested.
 - That the libraries don't panic, and that the one `panic` in src/prose.stet is never reached, are
   only tested.
 - They take how each word is spelled from the code, and a test compares that with the table above.
   What counts as a letter or an accent is the unicode library's decision.
 
 ## What's checked as it runs
-None of the rules above relies on a check at run time.
+Crowds are dealt at random, and each is searched before you see it. One that doesn't match its advice
+and its briefest count is dealt again. It's proved that this check passes just those that match.
 
 ## What's only tested
 - The screens and keys. Random keys are played beside a plain model of the carnival, and each
   reveler's place, costume, hearts and arms are read back off the screen, without color.
 - That each crowd shows the right advice, budget and briefest count, and that the remarks and the
-  purse under it agree with the arms and the words.
+  purse under it agree with the arms, the words and what a win pays.
 - That a tip is told of under the star, except in the tenth crowd, and shown in the next heading.
 - That each mask is the color that its word says.
 - That all nineteen words and the whole help fit at 80 by 24.
