@@ -430,6 +430,23 @@ test "a second star in a row is offered 100 and not 110, earns that, and tips ju
   expect_shown(player.press("\r"), ["Tip 10 Score 200", "Purse 170"])
 }
 
+test "a stray Esc before 'green' doesn't give up the crowd" {
+  var player = Player()
+  _ = player.press("tall \x1b")
+  expect_shown(player.press("green"), ["Give up this crowd?", "[ No ] Yes"])
+  expect_shown(player.press("\r"), ["Crowd 1 of 10", "Your friend is: tall"])
+  expect player.state.game.current.line == "tall "
+  expect_shown(player.press("blue\r"), ["for 80 points"])
+}
+
+test "a stray Esc before 'quite' doesn't end the carnival" {
+  var player = Player.with_tip()
+  _ = player.press("tall \x1b")
+  screen = player.press("quite gaudy\r")
+  expect not player.session.has_quit() and player.state.game.current.line == "tall "
+  expect_shown(screen, ["Crowd 2 of 10", "Tip 10", "Score 100", "Your friend is: tall"])
+}
+
 // What a player should see of this crowd after these words.
 fn sight_of(dealt: Puzzle, said: [words.Word]) -> Sight {
   Sight {
