@@ -447,6 +447,51 @@ test "a stray Esc before 'quite' doesn't end the carnival" {
   expect_shown(screen, ["Crowd 2 of 10", "Tip 10", "Score 100", "Your friend is: tall"])
 }
 
+// What someone might do who thinks that they're still writing a description.
+type Typing = say(words.Word) | letters(Text) | paste(Text) | g | q | escape | enter | answer
+
+fn Player.type_blindly(edit self, typing: Typing) -> Text {
+  match typing {
+    :say(word) => @press("{word.spelling()} ")
+    :letters(text) =>
+      @press(text.char_list().filter(char => char >= ' ').map(char => "{char}").join(""))
+    :paste(text) => {
+      @session.send_event(:paste("{text}\t\r"))
+      @press("")
+    }
+    :g => @press("g")
+    :q => @press("q")
+    :escape => @press("\x1b")
+    :enter => @press("\r")
+    :answer => @press("\x15{prose.tell(@state.game.current.puzzle.answer)}")
+  }
+}
+
+fn Player.crowds_given_up(self) -> Int { @state.game.outcomes().count(ended => ended is :gave_up) }
+
+fn expect_nothing_lost(level: Level, run: [Typing]) {
+  var player = Player.at_crowd(7, Int(level) + 1)
+  given_up = player.crowds_given_up()
+  for typing in run {
+    if player.type_blindly(typing).contains("The masks come off") { return }
+    expect not player.session.has_quit() and player.crowds_given_up() == given_up
+  }
+}
+
+test "until the scores, no run of typed text, pastes, Esc and Enter gives up or quits" (
+  level: Level,
+  run: List<Typing>,
+) {
+  expect_nothing_lost(level, run.first_items(40))
+}
+
+// Generated runs seldom get far into the help.
+test "nor does any short run after an Esc, in a crowd that's open or won" {
+  starts: List<List<Typing>> = [[:escape], [:answer, :enter, :escape]]
+  slips: List<Typing> = [:g, :q, :escape, :enter, :letters("y "), :paste("g")]
+  expect_nothing_lost(:quay, each(starts) + [each(slips), each(slips), each(slips), Typing.enter])
+}
+
 // What a player should see of this crowd after these words.
 fn sight_of(dealt: Puzzle, said: [words.Word]) -> Sight {
   Sight {
