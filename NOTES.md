@@ -28,6 +28,8 @@
     `not` in front makes exactly the other people wave.
 12. A crowd has a tip exactly when I earned a star in the crowd just before it, in the same carnival.
 13. When I find my friend, I earn just the points that the screen offered for that description.
+14. Once a carnival has started, and until its scores, no run of typed text, pastes, Esc and Enter
+    gives up a crowd or quits.
 
 ## Other rules
 - A description follows the advice when it leads no farther than its crowd calls for. Each neighbor
@@ -66,6 +68,8 @@
   but all of it still counts.
 - In the last four crowds my friend is never in a corner, since `not` could say so in one step.
 - Each crowd shows how many words its briefest description has, and its budget is two or three more.
+- At a question, every key but Tab, Enter and Esc does nothing, even Shift-Tab and the arrows, and
+  so does a paste. Ctrl-C, Ctrl-Z and Ctrl-L work there as they do everywhere.
 - Giving up on a crowd earns nothing, and the carnival goes on. Nothing is saved between runs.
 - A terminal that's too small shows only a notice and ignores what's typed, and the game goes on
   when it's larger.

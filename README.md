@@ -19,7 +19,9 @@ It needs a UTF-8 terminal of at least 80 by 24. Color helps, but isn't needed.
     tmp/main 7     # carnival 7, which has the same crowds each time
 
 Enter sends the description, and Ctrl-U clears it up to the cursor. Esc opens the help, where `g`
-gives up on a crowd and shows its answer, and `q` quits.
+gives up on a crowd and shows its answer, and `q` quits. Both ask first, and start on No: Tab
+switches between No and Yes, Enter takes the one in brackets, and Esc means No. On the opening screen
+and at the scores, `q` quits at once, and so does Ctrl-C anywhere.
 
 ## The words
 

@@ -3,7 +3,17 @@
 import ./game { Game, is_at_start, is_next_crowd, is_same_crowd, total }
 import ./round { fair_points, is_described, is_given_up, is_sent, is_winning }
 
-pub type Screen = welcome | playing | menu | scores
+pub type Screen = welcome | playing | menu | question(Question, Choice) | scores
+
+pub table Question | wording: Str {
+  give_up          | "Give up this crowd?"
+  quit             | "Quit this carnival?"
+}
+
+pub table Choice | wording: Str {
+  no             | "No"
+  yes            | "Yes"
+}
 
 pub type App {
   pub readonly game: Game,
@@ -38,6 +48,19 @@ pub fn App.show_menu(edit self) {
   @screen = :menu
 }
 
+pub fn App.ask(edit self, question: Question) {
+  claim @game == old @game and @screen == :question(question, :no)
+
+  @screen = :question(question, :no)
+}
+
+pub fn App.switch_choice(edit self) {
+  claim @game == old @game
+
+  :question(question, chosen) = @screen else return
+  @screen = :question(question, if chosen is :no { :yes } else { :no })
+}
+
 pub fn App.describe(edit self, line: Str) {
   claim is_same_crowd(old @game, @game) and is_described(old @game.current, line, @game.current)
 
@@ -68,6 +91,7 @@ pub fn App.send(edit self) {
 }
 
 pub fn App.give_up(edit self) {
+  proved require @screen is :question(:give_up, :yes)
   claim is_same_crowd(old @game, @game) and is_given_up(old @game.current, @game.current)
   claim total(@game) == total(old @game) and @screen is :playing
 

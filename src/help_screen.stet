@@ -33,6 +33,7 @@ const examples: List<(Text, Text)> = [
 pub fn welcome(edit state: App) {
   page(state.is_offbeat, () => {
     if ui.is_pressed(:enter, help: "start") { state.show_crowd() }
+    if ui.is_pressed(:char('q'), help: "quit") { ui.quit() }
   })
 }
 
@@ -44,8 +45,10 @@ pub fn menu(edit state: App) {
 
     if state.game.current.outcome is none
         and ui.is_pressed(:char('g'), help: "give up this crowd") {
-      state.give_up()
+      state.ask(:give_up)
     }
+
+    if ui.is_pressed(:char('q'), help: "quit") { state.ask(:quit) }
   })
 }
 
@@ -77,7 +80,6 @@ fn page(is_offbeat: Bool, keys: fn()) {
 
   ui.column(padding: (2, 0), () => {
     keys()
-    if ui.is_pressed(:char('q'), help: "quit") { ui.quit() }
     ui.key_help()
   })
 }

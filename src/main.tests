@@ -10,13 +10,19 @@ with Env = FakeEnv.new(),
   Stdout, Console = FakeStdout.new(),
   Terminal = FakeTerminal.new()
 
-test "q quits from the menu, and the terminal is put back" {
+test "q and Yes quit from the menu, and the terminal is put back" {
   run_as_written()  // If a key were lost, the program would rightly keep running.
   Stdin.after(1s, "\r")
   Stdin.after(2s, "\x1b")
-  Stdin.after(3s, "q")
+  Stdin.after(3s, "q\t\r")
   expect main() == 0 and Terminal.mode is :normal
   expect Stdout.out.contains("Quay")
+}
+
+test "q alone quits from the opening screen" {
+  run_as_written()
+  Stdin.after(1s, "q")
+  expect main() == 0
 }
 
 test "Ctrl-C isn't a success" {

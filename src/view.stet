@@ -4,6 +4,7 @@ import ./app { App }
 import ./help_screen
 import ./palette
 import ./play_screen
+import ./question_screen
 import ./score_screen
 import ./stage { width }
 
@@ -37,6 +38,7 @@ fn show_screen(edit state: App) {
     :welcome => help_screen.welcome(edit state)
     :playing => play_screen.show(edit state)
     :menu => help_screen.menu(edit state)
+    :question(question, chosen) => question_screen.show(edit state, question, chosen)
     :scores => score_screen.show(edit state)
   }
 }

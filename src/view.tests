@@ -9,6 +9,8 @@ import ./search
 import ./words
 
 const tip_notice = "The messenger tips you 10 for the next crowd."
+const on_no = "[ No ] Yes"
+const on_yes = "No [ Yes ]"
 
 type Player { state: App, session: ui.Session }
 
@@ -190,7 +192,7 @@ test "the menu keeps the description" {
 test "giving up shows the answer, with the friend waving alone" {
   var player = Player()
   _ = player.press("red\x1b")
-  screen = player.press("g")
+  screen = player.press("g\t\r")
   expect screen.contains("your friend is: a blue mask.") and screen.contains("Score 0")
   expect raised_arms(screen) == 1
   expect not player.press("\x1b").contains("give up")
@@ -200,7 +202,7 @@ test "q and g are only letters in a description, and q quits from the menu" {
   var player = Player()
   expect player.press("qg").contains("Your friend is: qg") and not player.session.has_quit()
   _ = player.press("\x1b")
-  _ = player.press("q")
+  _ = player.press("q\t\r")
   expect player.session.has_quit()
 }
 
@@ -215,7 +217,7 @@ test "shrinking a large terminal draws the same screen as starting small" {
 
 fn Player.give_up(edit self) -> Text {
   _ = @press("\x1b")
-  @press("g")
+  @press("g\t\r")
 }
 
 test "a refusal isn't carried into the next crowd" {
@@ -433,7 +435,7 @@ test "a second star in a row is offered 100 and not 110, earns that, and tips ju
 test "a stray Esc before 'green' doesn't give up the crowd" {
   var player = Player()
   _ = player.press("tall \x1b")
-  expect_shown(player.press("green"), ["Give up this crowd?", "[ No ] Yes"])
+  expect_shown(player.press("green"), ["Give up this crowd?", on_no])
   expect_shown(player.press("\r"), ["Crowd 1 of 10", "Your friend is: tall"])
   expect player.state.game.current.line == "tall "
   expect_shown(player.press("blue\r"), ["for 80 points"])
@@ -445,6 +447,66 @@ test "a stray Esc before 'quite' doesn't end the carnival" {
   screen = player.press("quite gaudy\r")
   expect not player.session.has_quit() and player.state.game.current.line == "tall "
   expect_shown(screen, ["Crowd 2 of 10", "Tip 10", "Score 100", "Your friend is: tall"])
+}
+
+test "a question starts on No each time, and only Tab and then Enter answers Yes" {
+  var player = Player()
+  open = player.press("")
+  _ = player.press("\x1b")
+  expect_shown(player.press("g\t"), [on_yes])
+  expect player.press("\x1b") == open
+
+  _ = player.press("\x1b")
+  expect_shown(player.press("g"), [on_no])
+  expect player.press("\t\t\r") == open
+
+  _ = player.press("\x1b")
+  expect_shown(player.press("g\t\r"), ["goes home", "your friend is: a blue mask.", "Score 0"])
+}
+
+test "a question names its keys, and other keys and pastes do nothing there" {
+  (key, wording) = each(("g", "Give up this crowd?"), ("q", "Quit this carnival?"))
+  var player = Player()
+  _ = player.press("tall\x1b")
+  asked = player.press(key + each("", "\t"))
+  expect_shown(asked, [wording, "tab switch", "enter take the [ chosen ] answer", "escape no"])
+
+  for other in [
+    "y", "n", "g", "q", " ", "\x7f", "\x15", "\x1b[A", "\x1b[B", "\x1b[C", "\x1b[D", "\x1b[Z",
+    "\x1b[6~", "\x1b\t", "\x1b\r", "\x1b[200~y\t\r\x1b[201~",
+  ] {
+    expect player.press(other) == asked and not player.session.has_quit()
+  }
+
+  expect player.state.game.current.line == "tall"
+}
+
+test "quitting asks first even when the last crowd has ended" {
+  var player = Player.at_crowd(7, 10)
+  ended = player.give_up()
+  _ = player.press("\x1b")
+  expect_shown(player.press("q"), ["Quit this carnival?", on_no])
+  expect player.press("\r") == ended and not player.session.has_quit()
+}
+
+test "q quits at once on the opening screen and at the scores" {
+  var player = Player.at_welcome()
+  if each(false, true) {
+    player = Player.at_crowd(7, 10)
+    _ = player.give_up()
+    expect_shown(player.press("\r"), ["The masks come off"])
+  }
+
+  _ = player.press("q")
+  expect player.session.has_quit()
+}
+
+test "Ctrl-C quits at once in a crowd, in the help and at a question" {
+  var player = Player()
+  keys: List<List<Text>> = [[], ["\x1b"], ["\x1b", "g"], ["\x1b", "q"]]
+  for key in each(keys) { _ = player.press(key) }
+  _ = player.press("\x03")
+  expect player.session.has_quit()
 }
 
 // What someone might do who thinks that they're still writing a description.
@@ -570,15 +632,20 @@ type Model {
 }
 
 type Ending = won | gave_up
-type Page = crowd | menu | scores
+type Page = crowd | menu | giving_up(is_yes: Bool) | scores
 
 fn Model.press(edit self, key: Char, dealt: Puzzle) {
   match @page {
     :scores => if key == 'n' { self = Model {} }
     :menu => if key == 'g' and @ending is none {
-      @ending = :gave_up
-      @page = :crowd
+      @page = :giving_up(false)
     } else if key is '\r' | '\x1b' {
+      @page = :crowd
+    }
+    :giving_up(is_yes) => if key == '\t' {
+      @page = :giving_up(not is_yes)
+    } else if key is '\r' | '\x1b' {
+      if key == '\r' and is_yes { @ending = :gave_up }
       @page = :crowd
     }
     :crowd if key == '\x1b' => @page = :menu
@@ -597,6 +664,7 @@ fn Model.edit_line(edit self, key: Char, dealt: Puzzle) {
   match key {
     '\x7f' => _ = @line.pop()
     '\x15' => @line.clear()
+    '\t' => {}
     '\r' => {
       said = words.hear(@line)
       sight = sight_of(dealt, said)
@@ -614,6 +682,8 @@ fn Model.check(self, screen: Str, dealt: Puzzle) {
   match @page {
     :scores => expect screen.contains("You scored {@score} of 1000.")
     :menu => expect screen.contains("back to the crowd")
+    :giving_up(is_yes) =>
+      expect_shown(screen, ["Give up this crowd?", if is_yes { on_yes } else { on_no }])
     :crowd => {
       heading = screen.lines()[0].words().list().join(" ")
       tip = if @tip > 0 and @ending is none { " Tip 10" } else { "" }
@@ -663,7 +733,17 @@ test "the remarks under the crowd are right for each count of words and of waver
   check_remarks(screen, player.state.game.current.puzzle, words.hear(line).size, tip: 0)
 }
 
-type Step = say(words.Word) | mumble | erase | clear | enter | escape | letter_g | answer | pad
+type Step =
+  | say(words.Word)
+  | mumble
+  | erase
+  | clear
+  | enter
+  | escape
+  | letter_g
+  | tab
+  | answer
+  | pad
 
 fn Step.keys(self, dealt: Puzzle) -> Text {
   match self {
@@ -674,6 +754,7 @@ fn Step.keys(self, dealt: Puzzle) -> Text {
     :enter => "\r"
     :escape => "\x1b"
     :letter_g => "g"
+    :tab => "\t"
     :answer => "\x15{prose.tell(dealt.answer)}"
     :pad => " AND"
   }
@@ -705,7 +786,7 @@ test "it agrees on the tips, however three crowds in a row end" {
   endings: List<List<Step>> = [
     [:answer, :enter, :enter],
     [:answer, :pad, :enter, :enter],
-    [:escape, :letter_g, :enter],
+    [:escape, :letter_g, :tab, :enter, :enter],
   ]
   _ = play_beside_model(7, each(endings) + each(endings) + each(endings))
 }
@@ -720,7 +801,9 @@ test "it still agrees after a long random walk through a whole carnival" {
       [:answer, :enter, :enter],
       [:answer, :pad, :mumble, :enter],
       [:answer, :pad, :pad, :pad, :pad, :enter],
-      [:escape, :letter_g, :enter],
+      [:escape, :letter_g, :tab, :enter, :enter],
+      [:escape, :letter_g, said, :enter],
+      [:escape, :letter_g, :tab, :escape],
       [said, :enter],
       [said, :erase, :clear],
       [:escape, said, :escape],

@@ -46,7 +46,8 @@ fn with_game<E>(play: fn(edit Player) fails E) {
 
 fn Player.learn_answer(edit self) -> Text {
   @press("\x1b", until: "give up this crowd")
-  @press("g", until: "The messenger goes home")
+  @press("g", until: "Give up this crowd?")
+  @press("\t\r", until: "The messenger goes home")
   @press("", until: ". enter ")
   shown = @sees()
   (_, some(rest)) = shown.cut_text("your friend is: ") else panic("there's no answer in {shown}")
