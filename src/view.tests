@@ -554,6 +554,21 @@ test "nor does any short run after an Esc, in a crowd that's open or won" {
   expect_nothing_lost(:quay, each(starts) + [each(slips), each(slips), each(slips), Typing.enter])
 }
 
+test "the help, a No and the notice of a small terminal all leave the cursor where it was" {
+  var player = Player()
+  _ = player.press("tall green\x01")
+  match each("help", "no", "shrink") {
+    "help" => for keys in ["\x1b", "\x1b"] { _ = player.press(keys) }
+    "no" => for keys in ["\x1b", "g\r"] { _ = player.press(keys) }
+    else => for size in [(40, 10), (80, 24)] {
+      player.session.resize(size)
+      _ = player.press("")
+    }
+  }
+
+  expect_shown(player.press("not "), ["Your friend is: not tall green", "Words 3 of"])
+}
+
 // What a player should see of this crowd after these words.
 fn sight_of(dealt: Puzzle, said: [words.Word]) -> Sight {
   Sight {
