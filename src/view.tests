@@ -1,5 +1,6 @@
 // A Session runs the view with no terminal.
 import random
+import extra/tui
 import ./crowd
 import ./helpers { all_within_a_step, reach_of }
 import ./onlooker { Sight, look_at }
@@ -26,10 +27,11 @@ fn Player.new() -> Player {
 }
 
 // Returns the text on the screen after these keys are typed.
-fn Player.press(edit self, keys: Str) -> Text {
+fn Player.press(edit self, keys: Str) -> Text { @frame_after(keys).text() }
+
+fn Player.frame_after(edit self, keys: Str) -> tui.Frame {
   @session.send_keys(keys)
-  frame = @session.render((edit provider) => with ui.View = edit provider { show(edit @state) })
-  frame.text()
+  @session.render((edit provider) => with ui.View = edit provider { show(edit @state) })
 }
 
 fn Player.answer(edit self) -> Text {
@@ -567,6 +569,82 @@ test "the help, a No and the notice of a small terminal all leave the cursor whe
   }
 
   expect_shown(player.press("not "), ["Your friend is: not tall green", "Words 3 of"])
+}
+
+table Edit   | keys: Str {
+  word       | "tall "
+  ramble     | "and the one in the green mask who is just to the left of a drummer, "
+  home       | "\x01"
+  end        | "\x05"
+  left       | "\x1b[D"
+  word_left  | "\x1bb"
+  word_right | "\x1bf"
+  erase      | "\x7f"
+  cut_word   | "\x17"
+  cut_rest   | "\x0b"
+  put_back   | "\x19"
+  undo       | "\x1f"
+  enter      | "\r"
+}
+
+// A way to leave the crowd and come back without answering Yes.
+type Detour = help | no | escape_from_yes | shrink(columns: u8, rows: u8) | shrink_at_yes
+
+// Keys that would change the line, the cursor or the answer, if they got through.
+const stray_keys = "x \x7f\x15\x01\x1b[D\x1b[200~red\x1b[201~"
+
+fn Player.shrink_and_restore(edit self, size: (Int, Int)) {
+  @session.resize(size)
+  _ = @press("{stray_keys}\t\r\x1b")
+  @session.resize((80, 24))
+  _ = @press("")
+}
+
+fn Player.take_detour(edit self, detour: Detour) {
+  if detour is :shrink(columns, rows) {
+    return @shrink_and_restore(if rows < 24 { (columns, rows) } else { (columns % 80, rows) })
+  }
+
+  _ = @press("\x1b")
+  _ = @press(match detour {
+    :no => "g{stray_keys}\r"
+    :escape_from_yes => "q\t{stray_keys}\x1b"
+    :shrink_at_yes => "q\t"
+    else => "{stray_keys}\t\x1b"
+  })
+
+  if detour is :shrink_at_yes {
+    @shrink_and_restore((40, 10))
+    expect_shown(@press(""), [on_yes])
+    _ = @press("\x1b")
+  }
+}
+
+// Two players make the same edits in a crowd with a tip, and one takes a detour after each.
+fn expect_detours_change_nothing(steps: [(Edit, Detour)]) {
+  var steady = Player.with_tip(), wanderer = Player.with_tip()
+  for (change, detour) in steps {
+    expected = steady.frame_after(change.keys)
+    _ = wanderer.press(change.keys)
+    wanderer.take_detour(detour)
+    frame = wanderer.frame_after("")
+    expect frame.cursor == expected.cursor and frame.runs() == expected.runs()
+    expect wanderer.state == steady.state and not wanderer.session.has_quit()
+  }
+}
+
+test "leaving the crowd and coming back without a Yes changes nothing" (
+  steps: List<(Edit, Detour)>,
+) {
+  expect_detours_change_nothing(steps.first_items(20))
+}
+
+// Generated steps seldom make a line that scrolls.
+test "coming back changes nothing in a long run of edits either" {
+  detour = each(Detour.help, :no, :escape_from_yes, :shrink(40, 10), :shrink(1, 1), :shrink_at_yes)
+  var rng = random.new(7)
+  edits = [Edit.ramble, :ramble] + List.filled_by(60, _ => Edit.all[rng.below(Edit.all.size)])
+  expect_detours_change_nothing(edits.map(change => (change, detour)))
 }
 
 // What a player should see of this crowd after these words.
