@@ -30,6 +30,8 @@
 13. When I find my friend, I earn just the points that the screen offered for that description.
 14. Once a carnival has started, and until its scores, no run of typed text, pastes, Esc and Enter
     gives up a crowd or quits.
+15. Opening the help, and coming back without answering Yes, changes nothing: not my line, my
+    cursor, my tip or my score.
 
 ## Other rules
 - A description follows the advice when it leads no farther than its crowd calls for. Each neighbor
@@ -72,4 +74,4 @@
   so does a paste. Ctrl-C, Ctrl-Z and Ctrl-L work there as they do everywhere.
 - Giving up on a crowd earns nothing, and the carnival goes on. Nothing is saved between runs.
 - A terminal that's too small shows only a notice and ignores what's typed, and the game goes on
-  when it's larger.
+  when it's larger, with my line, my cursor and any question as I left them.

@@ -647,6 +647,33 @@ test "coming back changes nothing in a long run of edits either" {
   expect_detours_change_nothing(edits.map(change => (change, detour)))
 }
 
+test "a long line is scrolled as it was when a large terminal is put back" {
+  size = each((100, 30), (200, 60))
+  var player = Player()
+  player.session.resize(size)
+  before = player.frame_after(Edit.ramble.keys.repeat(2) + Edit.word_left.keys.repeat(3))
+  player.session.resize(each((79, 30), (70, 20), (100, 23), (0, 0)))
+  _ = player.press("")
+  player.session.resize(size)
+  after = player.frame_after("")
+  expect after.cursor == before.cursor and after.text() == before.text()
+}
+
+test "neither the crowd nor its cursor shows through what covers it" {
+  var player = Player()
+  _ = player.press("zebra\x1b")
+  player.session.resize(each((80, 24), (200, 60), (79, 24), (80, 10)))
+  frame = player.frame_after(each("", "g"))
+  expect frame.cursor is none
+  for hidden in ["zebra", "Quay", "│", "─"] { expect not frame.text().contains(hidden) }
+}
+
+test "the next crowd's line has nothing to undo or put back" {
+  var player = Player()
+  _ = player.press("tall\x15blue\r\r\x1f\x19")
+  expect player.state.game.current.line == "" and player.state.game.earlier.size == 1
+}
+
 // What a player should see of this crowd after these words.
 fn sight_of(dealt: Puzzle, said: [words.Word]) -> Sight {
   Sight {
