@@ -674,6 +674,16 @@ test "the next crowd's line has nothing to undo or put back" {
   expect player.state.game.current.line == "" and player.state.game.earlier.size == 1
 }
 
+test "the purse shows the true sum, and what's paid where that's less" {
+  (line, used, sum) = each(
+    ("tall", 1, "150 - 1×20 = 130"),
+    ("tall green", 2, "150 - 2×20 = 110, pays 100"),
+    ("tall crowned green", 3, "150 - 3×20 = 90"),
+  )
+  screen = Player.with_tip().press(line)
+  expect_shown(screen, ["Words {used} of 4 · Briefest 2 · Purse {sum} escape help"])
+}
+
 // What a player should see of this crowd after these words.
 fn sight_of(dealt: Puzzle, said: [words.Word]) -> Sight {
   Sight {
