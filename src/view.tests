@@ -684,6 +684,39 @@ test "the purse shows the true sum, and what's paid where that's less" {
   expect_shown(screen, ["Words {used} of 4 · Briefest 2 · Purse {sum} escape help"])
 }
 
+fn number_in(text: Str) -> Int { text.trim().to_int() else panic("{text} isn't a number") }
+
+// Reads a row such as "… Purse 150 - 2×20 = 110, pays 100  escape help", and does its sum.
+fn expect_true_sum(row: Str) {
+  (_, some(from_purse)) = row.cut_text("Purse ") else panic("there's no purse in {row}")
+  [purse, "-", cost, "=", left, ..] =
+    from_purse.words().list() else panic("there's no sum in {row}")
+  (used, some(price)) = cost.cut_text("×") else panic("there's no price in {row}")
+  sum = number_in(purse) - number_in(used) * number_in(price)
+  expect number_in(left.trim_suffix(",")) == sum
+}
+
+test "every purse that can be shown adds up, and fits on its row with the way to the help" {
+  number = each(1..=10)
+  var player = Player.at_crowd(7, number)
+  if number > 1 and each(false, true) {
+    player = Player.at_crowd(7, number - 1)
+    _ = player.answer()
+    expect_shown(player.press("\r"), ["Tip 10"])
+  }
+
+  level = Level.all[number - 1]
+  for used in 0..=level.budget {
+    row = player.press(if used == 0 { "" } else { "red " }).lines()[23]
+    expect_true_sum(row)
+    expect_shown(row, [
+      "Words {used} of {level.budget} · Briefest {level.briefest} ·",
+      " escape help",
+    ])
+    expect not row.contains("…")
+  }
+}
+
 // What a player should see of this crowd after these words.
 fn sight_of(dealt: Puzzle, said: [words.Word]) -> Sight {
   Sight {
