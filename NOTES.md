@@ -1,11 +1,7 @@
 # Notes
 
 ## Open questions about the spec
-- **Should a tip let a crowd earn 110?** The briefest description leaves 110 in a purse that has a
-  tip, but rule 9 says that a crowd earns at most 100, and the ticket for tips neither names that
-  rule nor has such a case. So the rule is kept: that description is offered 100, and earns 100, the
-  star and the next tip. A tip therefore adds nothing to a second star in a row, and a perfect score
-  is still 1000. Paying 110 would make it 1090.
+None.
 
 ## Rules that must always hold
 1. The people who wave are exactly those who fit my description.
@@ -20,8 +16,8 @@
 7. I can see everything that a word can describe, with or without color.
 8. In every crowd, I can earn 100 points by following its advice: with looks alone in the first
    three, with neighbors in the next three, and with the neighbors of neighbors in the last four.
-9. I play each of the ten crowds once, in order. Each earns at most 100 points, and counts once in my
-   score.
+9. I play each of the ten crowds once, in order. Each earns at most 100 points, tip or no tip, and
+   counts once in my score.
 10. An answer that the game shows me follows that crowd's advice, and singles out my friend in the
     briefest count.
 11. If my description is a single look, or starts with a neighbor word and has no `and`, then putting
@@ -44,8 +40,9 @@
 - A tip puts 10 more points in its crowd's purse. It reaches my score only as part of that crowd's
   points, so giving up loses it.
 - The heading says "Tip 10" only until that crowd ends. A star in the tenth says nothing of a tip.
-- Where a tip would take a crowd's points over 100, the purse reads "150 - 2×20 = 100 max". With
-  fewer words than the briefest, which can't find my friend, it shows all that's left, tip included.
+- Where a tip would take a crowd's points over 100, the purse reads "150 - 2×20 = 110, pays 100".
+  With fewer words than the briefest, which can't find my friend, it shows just what's left, tip
+  included.
 - "mask" is an unknown word, and so is free: "tall red mask beside a drummer" costs four words.
 - `and` always goes back to my friend, so in "beside a drummer and a piper" my friend is the piper.
 - Someone "left of a drummer" stands one place to that drummer's left, as I see the screen.

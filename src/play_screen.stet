@@ -32,8 +32,7 @@ pub fn show(edit state: App) {
     }
   })
 
-  offer = if state.game.current.outcome is none { "help or give up" } else { "help" }
-  if ui.is_pressed(:escape, help: offer) { state.show_menu() }
+  if ui.is_pressed(:escape, help: "help") { state.show_menu() }
 }
 
 fn heading(carnival: Game) {
@@ -126,9 +125,10 @@ fn tally(played: Round) -> Text {
   if used > level.budget { return counts }
 
   purse = round.purse(level, played.has_tip)
+  left = played.left_in_purse()
   offer = played.points_on_offer()
-  cap = if offer < played.left_in_purse() { " max" } else { "" }
-  "{counts} · Purse {purse} - {used}×{round.word_price} = {offer}{cap}"
+  cap: Text = if offer < left { ", pays {offer}" } else { "" }
+  "{counts} · Purse {purse} - {used}×{round.word_price} = {left}{cap}"
 }
 
 fn ended(edit state: App, outcome: Outcome) {

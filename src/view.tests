@@ -429,7 +429,7 @@ test "a star in the tenth crowd earns no tip, and a new carnival starts without 
 
 test "a second star in a row is offered 100 and not 110, earns that, and tips just 10" {
   var player = Player.with_tip()
-  expect_shown(player.press("crowned green"), ["Purse 150 - 2×20 = 100 max escape help or give up"])
+  expect_shown(player.press("crowned green"), ["Purse 150 - 2×20 = 110, pays 100 escape help"])
   expect_shown(player.press("\r"), ["for 100 points", "★", tip_notice, "Score 200"])
   expect_shown(player.press("\r"), ["Tip 10 Score 200", "Purse 170"])
 }
@@ -881,7 +881,7 @@ fn check_remarks(screen: Str, dealt: Puzzle, used: Size, tip: Int) {
 
   purse = 100 + 20 * dealt.answer.size + tip
   offer: Text = if tip > 0 and used == dealt.answer.size {
-    "100 max"
+    "110, pays 100"
   } else {
     "{purse - 20 * used}"
   }
