@@ -717,6 +717,25 @@ test "every purse that can be shown adds up, and fits on its row with the way to
   }
 }
 
+fn Player.paste(edit self, text: Str) -> Text { @press("\x1b[200~{text}\x1b[201~") }
+
+test "an invisible character doesn't split a word" {
+  screen = Player().paste(each("blue\u{200b}bell", "me\u{ad}tall", "tall\u{200b}blue"))
+  expect screen.contains("Words 0 of") and raised_arms(screen) == 10
+}
+
+test "an invisible character doesn't hide a word" {
+  expect heard_on(Player().paste("drum\u{ad}mer")) == heard_on(Player().paste("drummer"))
+
+  var player = Player()
+  expect_shown(player.paste("bl\u{2060}ue"), ["Words 1 of"])
+  expect_shown(player.press("\r"), ["for 100 points", "★"])
+}
+
+test "a no-break space and a hyphen come between words" {
+  expect_shown(Player().paste(each("tall\u{a0}blue", "tall-blue")), ["Words 2 of"])
+}
+
 // What a player should see of this crowd after these words.
 fn sight_of(dealt: Puzzle, said: [words.Word]) -> Sight {
   Sight {
