@@ -120,3 +120,13 @@ pub proof fn only_letters_begin_words(first: Char, rest: Str, line: Str) {
   require line.char_list() == [first] + rest.char_list()
   claim hear(line) == hear(rest)
 }
+
+// An invisible character can be put anywhere in a line, and the same words are heard.
+pub proof fn invisible_characters_are_skipped(line: Str, unseen: Char, at: Size, altered: Str) {
+  spec chars = line.char_list()
+
+  require unicode.is_default_ignorable(unseen), at <= chars.size
+  require altered.char_list() == chars[..at] + [unseen] + chars[at..]
+
+  claim hear(altered) == hear(line)
+}
