@@ -28,6 +28,7 @@ None.
     gives up a crowd or quits.
 15. Opening the help, and coming back without answering Yes, changes nothing: not my line, my
     cursor, my tip or my score.
+16. Putting invisible characters anywhere in my line never changes what the messenger hears.
 
 ## Other rules
 - A description follows the advice when it leads no farther than its crowd calls for. Each neighbor
@@ -58,8 +59,10 @@ None.
   One neighbor can also be mentioned twice, so one drummer is enough for `beside a drummer and beside
   a drummer`.
 - A word is a run of letters, in either case, and has to be spelled as it's listed. "Drummers" and
-  "crown" are unknown. So are "blué" and "métall", however the accent is typed. Anything else, such
-  as a digit, a hyphen or an invisible character, comes between words.
+  "crown" are unknown. So are "blué" and "métall", however the accent is typed. Anything else that
+  isn't invisible, such as a digit or a hyphen, comes between words.
+- An invisible character stays in my line, where it may show as a mark or a blank, as a soft hyphen
+  does in some terminals. It's skipped all the same.
 - Every known word costs the same, including `and`, and a word that's repeated.
 - A description that's over budget still makes people wave, but can't be sent.
 - What the messenger hears is shown on two lines, in terser English if it needs the room. A

@@ -37,6 +37,11 @@ and above a piper`, it's your friend. Sides are as you see the screen, so `left 
 place to the drummer's left. `not a red drummer` is a drummer whose mask isn't red, `not beside a red
 drummer` has no such neighbor, and `not above` is the bottom row. Any other word is free and ignored.
 
+Spaces (no-break ones too), digits and ordinary hyphens come between words, and an accent makes a word
+unknown. Invisible characters, meaning those that Unicode calls default ignorable, are skipped as if
+they weren't there, so they neither split a word nor change it. `blue` with a soft hyphen inside is
+still `blue`, and `bluebell` with a zero-width space inside is still unknown.
+
 There are ten crowds. In the first three, looks are enough. In the next three, someone is dressed
 just like your friend. In the last four, all that you can say of your friend's neighbors fits that
 double too, and you need the neighbors of neighbors. The briefest description earns 100 points, and

@@ -24,14 +24,22 @@ pub spec fn is_gap(char: Char) -> Bool {
     and unicode.category(char) is not :nonspacing_mark | :spacing_mark | :enclosing_mark
 }
 
-// The known words in a typed line, in order. A word runs from a letter to the next gap.
-pub spec fn words_in(line: [Char]) -> [Word] {
+// What's left of a line without its invisible characters.
+pub spec fn visible(line: [Char]) -> [Char] {
+  line.filter(char => not unicode.is_default_ignorable(char))
+}
+
+// The known words in a typed line, in order.
+pub spec fn words_in(line: [Char]) -> [Word] { words_in_visible(visible(line)) }
+
+// The same, for a line that has no invisible characters. A word runs from a letter to the next gap.
+pub spec fn words_in_visible(line: [Char]) -> [Word] {
   decreases line.size
 
   first = line.first() else return []
-  if not unicode.is_letter(first) { return words_in(line[1..]) }
+  if not unicode.is_letter(first) { return words_in_visible(line[1..]) }
   gap = line.find_where(char => is_gap(char)) else return heard_as(line)
-  heard_as(line[..gap]) + words_in(line[gap + 1..])
+  heard_as(line[..gap]) + words_in_visible(line[gap + 1..])
 }
 
 pub spec fn shows(person: Reveler, wanted: Trait) -> Bool {

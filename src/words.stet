@@ -1,7 +1,7 @@
 // The messenger's vocabulary, and what the messenger hears in a typed line.
 import unicode
 import ./costume { Trait, traits }
-import ./meaning { heard_as, is_gap, lowercase, spells, words_in }
+import ./meaning { heard_as, is_gap, lowercase, spells, visible, words_in, words_in_visible }
 
 part proofs/words
 
@@ -65,10 +65,11 @@ fn is_letter_or_accent(char: Char) -> Bool {
 pub fn hear(line: Str) -> List<Word> {
   claim result == words_in(line.char_list())
 
-  chars = line.char_list()
+  // Invisible characters go first, since some of them count as letters or accents.
+  chars = line.char_list().filter(char => not unicode.is_default_ignorable(char))
   var said = List<Word>(), start = 0
   while start < chars.size {
-    invariant said + words_in(chars[min(start, chars.size)..]) == words_in(chars)
+    invariant said + words_in_visible(chars[min(start, chars.size)..]) == words_in_visible(chars)
 
     // Only a letter begins a word, so an accent on a symbol is passed over with that symbol.
     rest = chars[start..]
@@ -86,15 +87,15 @@ pub fn hear(line: Str) -> List<Word> {
   said
 }
 
-// Between them, the next four rules decide what's heard in any line, without `words_in`.
+// Between them, the next five rules decide what's heard in any line, without `words_in`.
 
 // No word is dropped, added or moved when two lines are put together, with a gap between them.
 pub proof fn words_are_heard_in_order(before: Str, gap: Char, after: Str, line: Str) {
-  require is_gap(gap)
+  require is_gap(gap), not unicode.is_default_ignorable(gap)
   require line.char_list() == before.char_list() + [gap] + after.char_list()
   claim hear(line) == hear(before) + hear(after)
 
-  gap_splits(before.char_list(), gap, after.char_list())
+  gap_splits(visible(before.char_list()), gap, visible(after.char_list()))
 }
 
 pub proof fn known_words_are_heard(typed: Str, word: Word) {
@@ -102,13 +103,18 @@ pub proof fn known_words_are_heard(typed: Str, word: Word) {
   claim hear(typed) == [word]
 
   spelled_with_letters(typed.char_list(), word)
+  prove visible(typed.char_list()) == typed.char_list()
   prove typed.char_list().find_where(char => is_gap(char)) is none
-  prove recognize(typed.char_list()) == word
+  prove heard_as(typed.char_list()) == [word]
+  prove words_in_visible(typed.char_list()) == [word]
 }
 
 // This holds whatever accents its letters have.
 pub proof fn unknown_words_are_free(typed: Str) {
-  require every char in typed.char_list() { not is_gap(char) }
+  require every char in typed.char_list() {
+    not is_gap(char) and not unicode.is_default_ignorable(char)
+  }
+
   require typed.char_list().first() is some(first) and unicode.is_letter(first)
   require every word: Word { not spells(typed.char_list(), word) }
   claim hear(typed).is_empty()

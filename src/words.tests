@@ -24,7 +24,8 @@ test "an accent that's typed after its letter doesn't split the word" {
   expect heard("me\u{301}tall blue\u{301}") == ""
 }
 
-// Every character that's drawn as part of the one before it, in any script.
+// Every character that's drawn as part of the one before it, in any script. That leaves out the
+// invisible marks, such as variation selectors.
 fn accents() -> List<Char> {
   ranges = unicode.category_ranges("M") else panic("M is a category")
   var all = List<Char>()
@@ -32,7 +33,7 @@ fn accents() -> List<Char> {
     for code in range[0]..=range[1] { all.push(Char.of(u32(code)) else panic("it's a character")) }
   }
 
-  all
+  all.filter(accent => not unicode.is_default_ignorable(accent))
 }
 
 test "a word with any accent on any of its letters is unknown, and so is one that it's joined to" {
@@ -45,6 +46,23 @@ test "a word with any accent on any of its letters is unknown, and so is one tha
 
 test "an accent on a symbol doesn't hide the word after it" {
   for accent in accents() { expect heard("{accent}tall ♥{accent}red") == "tall red" }
+}
+
+test "every invisible character is skipped, even one that counts as a letter or an accent" {
+  var count = 0
+  for code in 0..0x110000 {
+    unseen = Char.of(u32(code)) else continue
+    if not unicode.is_default_ignorable(unseen) { continue }
+    count += 1
+    expect heard("{unseen}ta{unseen}{unseen}ll{unseen} {unseen} red{unseen}") == "tall red"
+    expect heard("blue{unseen}bell tall{unseen}red blue{unseen}\u{301}") == ""
+  }
+
+  expect count > 4000
+}
+
+test "a variation selector and a Hangul filler are among them" {
+  expect heard("blue\u{fe0f} \u{3164}tall") == "blue tall"
 }
 
 test "it doesn't matter whether a character comes whole or in pieces" {

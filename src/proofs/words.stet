@@ -6,7 +6,7 @@ proof fn gap_splits(before: [Char], gap: Char, after: [Char]) {
   decreases before.size
 
   spec line = before + [gap] + after
-  claim words_in(line) == words_in(before) + words_in(after)
+  claim words_in_visible(line) == words_in_visible(before) + words_in_visible(after)
 
   if before.first() is some(first) and not unicode.is_letter(first) {
     gap_splits(before[1..], gap, after)
@@ -28,13 +28,15 @@ proof fn first_word(line: [Char], start: Int, length: Int) {
       0
     }
 
-  claim words_in(rest)
-    == heard_as(rest[..length]) + words_in(line[min(start + length + 1, line.size)..])
+  claim words_in_visible(rest)
+    == heard_as(rest[..length]) + words_in_visible(line[min(start + length + 1, line.size)..])
 }
 
 proof fn spelled_with_letters(letters: [Char], word: Word) {
   require spells(letters, word)
-  claim every char in letters { unicode.is_letter(char) }
+  claim every char in letters {
+    unicode.is_letter(char) and not unicode.is_default_ignorable(char)
+  }
 
   ascii_chars(word.spelling())
 }
