@@ -18,6 +18,8 @@ It needs a UTF-8 terminal of at least 80 by 24. Color helps, but isn't needed.
     tmp/main       # a random carnival
     tmp/main 7     # carnival 7, which has the same crowds each time
 
+Each crowd's heading shows the carnival's number, so you can come back to one that you left.
+
 Enter sends the description, and Ctrl-U clears it up to the cursor. Esc opens the help, where `g`
 gives up on a crowd and shows its answer, and `q` quits. Both ask first, and start on No: Tab
 switches between No and Yes, Enter takes the one in brackets, and Esc means No. On the opening screen

@@ -46,6 +46,7 @@ fn heading(carnival: Game) {
     }
 
     ui.spacer()
+    ui.label("Carnival {carnival.seed}", style: palette.muted)
     ui.label("Score {carnival.score()}", style: palette.strong)
   })
 }

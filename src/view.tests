@@ -366,7 +366,7 @@ test "a star earns a tip, which goes in the next purse and not the score" {
   expect_no_tip(player.press(""), ["Purse 120"])
   expect_shown(player.press("blue\r"), ["for 100 points", "★", tip_notice, "Score 100"])
   expect_shown(player.press("\r"), [
-    "Tip 10 Score 100",
+    "Tip 10 Carnival 7 Score 100",
     "of 4 · Briefest 2 · Purse 150 - 0×20 = 150",
   ])
 }
@@ -431,7 +431,7 @@ test "a second star in a row is offered 100 and not 110, earns that, and tips ju
   var player = Player.with_tip()
   expect_shown(player.press("crowned green"), ["Purse 150 - 2×20 = 110, pays 100 escape help"])
   expect_shown(player.press("\r"), ["for 100 points", "★", tip_notice, "Score 200"])
-  expect_shown(player.press("\r"), ["Tip 10 Score 200", "Purse 170"])
+  expect_shown(player.press("\r"), ["Tip 10 Carnival 7 Score 200", "Purse 170"])
 }
 
 test "a stray Esc before 'green' doesn't give up the crowd" {
@@ -736,6 +736,39 @@ test "a no-break space and a hyphen come between words" {
   expect_shown(Player().paste(each("tall\u{a0}blue", "tall-blue")), ["Words 2 of"])
 }
 
+fn heading_on(screen: Str) -> Text { screen.lines()[0].words().list().join(" ") }
+
+test "the heading gives the carnival's number, before and after the crowd ends" {
+  expect heading_on(Player().press("")) == "The Quay Crowd 1 of 10 Carnival 7 Score 0"
+  expect heading_on(Player().give_up()) == "The Quay Crowd 1 of 10 Carnival 7 Score 0"
+  expect heading_on(Player().answer()) == "The Quay Crowd 1 of 10 Carnival 7 Score 100"
+}
+
+test "after n, the headings and the scores give the new number, however long it is" {
+  var player = Player.at_crowd(7, 10)
+  _ = player.give_up()
+  Random.below.answer_next(4294967295)
+  var screen = player.press("\rn")
+  for at, level in Level.all {
+    tip = if at > 0 { " Tip 10" } else { "" }
+    expect heading_on(screen)
+      == "{level.title} Crowd {at + 1} of 10{tip} Carnival 4294967295 Score {at * 100}"
+    won = player.answer()
+    expect heading_on(won).ends_with("of 10 Carnival 4294967295 Score {at * 100 + 100}")
+    expect not screen.contains("…") and not won.contains("…")
+    screen = player.press("\r")
+  }
+
+  expect screen.contains("To meet these crowds again, ask for carnival 4294967295.")
+}
+
+test "the longest heading fits on the smallest screen" {
+  var player = Player.at_crowd(4294967295, 8)
+  _ = player.answer()
+  expect heading_on(player.press("\r"))
+    == "The Hall of Mirrors Crowd 9 of 10 Tip 10 Carnival 4294967295 Score 100"
+}
+
 // What a player should see of this crowd after these words.
 fn sight_of(dealt: Puzzle, said: [words.Word]) -> Sight {
   Sight {
@@ -860,16 +893,16 @@ fn Model.edit_line(edit self, key: Char, dealt: Puzzle) {
   }
 }
 
-fn Model.check(self, screen: Str, dealt: Puzzle) {
+fn Model.check(self, screen: Str, carnival: u32, dealt: Puzzle) {
   match @page {
     :scores => expect screen.contains("You scored {@score} of 1000.")
     :menu => expect screen.contains("back to the crowd")
     :giving_up(is_yes) =>
       expect_shown(screen, ["Give up this crowd?", if is_yes { on_yes } else { on_no }])
     :crowd => {
-      heading = screen.lines()[0].words().list().join(" ")
       tip = if @tip > 0 and @ending is none { " Tip 10" } else { "" }
-      expect heading == "{Level.all[@number - 1].title} Crowd {@number} of 10{tip} Score {@score}"
+      expect heading_on(screen)
+        == "{Level.all[@number - 1].title} Crowd {@number} of 10{tip} Carnival {carnival} Score {@score}"
       expect screen.contains("★") == @has_star
       expect screen.contains(tip_notice) == (@has_star and @number < 10)
       expect screen.contains("Found in") == (@ending == :won)
@@ -953,7 +986,7 @@ fn play_beside_model(seed: u32, steps: [Step]) -> List<Int> {
     keys = step.keys(dealt)
     for key in keys.chars { model.press(key, dealt) }
     screen = player.press(keys)
-    model.check(screen, player.state.game.current.puzzle)
+    model.check(screen, player.state.game.seed, player.state.game.current.puzzle)
     if model.page is :scores and step is :enter { scores.push(model.score) }
   }
 

@@ -1,5 +1,6 @@
 // Plays the built program, PROGRAM, on a terminal of its own, knowing only what's on the screen. It
-// gives up on every crowd to learn the answers, and then plays the same carnival with them.
+// gives up on every crowd to learn the answers, and then plays the same carnival with them. Last,
+// it leaves a random carnival early, and comes back to it by its number.
 import exec
 import net
 import settings
@@ -21,8 +22,8 @@ fn Player.press(edit self, keys: Str, until: Str) {
   }
 }
 
-// Starts the program, runs `play` from the first crowd to the scores, and quits.
-fn with_game<E>(play: fn(edit Player) fails E) {
+// Starts the program, at random if there's no `carnival`, and runs `play`, which has to quit.
+fn with_game<E>(carnival: Int?, play: fn(edit Player) fails E) {
   program = settings.program("PROGRAM") else panic("PROGRAM isn't set")
   options = exec.Start {
     input: :terminal,
@@ -32,12 +33,16 @@ fn with_game<E>(play: fn(edit Player) fails E) {
     input_permit: exec.any_input(),
   }
 
-  :started(child) = exec.start("{program} 2027", options) else panic("it didn't start")
+  attempt = match carnival {
+    some(number) => exec.start("{program} {number}", options)
+    none => exec.start("{program}", options)
+  }
+
+  :started(child) = attempt else panic("it didn't start")
   terminal = Exec.stream(child, :input) else panic("it has no terminal")
   var player = Player { terminal, screen: tui.Pane.new(80, 24, 0) }
   player.press("", until: "enter start")
   play(edit player)
-  player.terminal.add("q".bytes)
 
   // Read to the end, since it can't end while the terminal's buffer is full.
   while tasks.limit_waits(30s, () => player.terminal.next()) is not none {}
@@ -64,9 +69,29 @@ fn Player.ramble(edit self) {
   @press("\x15" + pasted("um ".repeat(20_000)), until: "Words 0 of")
 }
 
+// Quits in the first crowd, and returns how it and its heading looked while no arms were moving.
+fn Player.glance_and_quit(edit self) -> Text {
+  @press("\r", until: "escape help")
+  @press("tall short", until: "Nobody is waving")
+  seen = @sees().cut_text("Your friend is:").0
+  @press("\x1b", until: "give up this crowd")
+  @press("q", until: "Quit this carnival?")
+  @terminal.add("\t\r".bytes)
+  seen
+}
+
+fn replay_a_random_carnival() {
+  var first = "", again = ""
+  with_game(none, (edit player) => { first = player.glance_and_quit() })
+  (_, some(rest)) = first.cut_text("Carnival ") else panic("there's no number in {first}")
+  number = rest.cut(' ').0.to_int() else panic("there's no number in {first}")
+  with_game(number, (edit player) => { again = player.glance_and_quit() })
+  if again != first { panic("carnival {number} showed {first}, and then {again}") }
+}
+
 fn main() {
   var answers = List<Text>()
-  with_game((edit player) => {
+  with_game(2027, (edit player) => {
     for number in 1..=crowds {
       player.press("\r", until: "Crowd {number} of")
       answers.push(player.learn_answer())
@@ -74,9 +99,10 @@ fn main() {
 
     player.press("\r", until: "You scored 0 of 1000")
     player.press("", until: "ask for carnival 2027.")
+    player.terminal.add("q".bytes)
   })
 
-  with_game((edit player) => {
+  with_game(2027, (edit player) => {
     for at, answer in answers {
       player.press("\r", until: "Crowd {at + 1} of")
       if at > 0 { player.press("", until: "Tip 10") }
@@ -85,5 +111,8 @@ fn main() {
     }
 
     player.press("\r", until: "You scored 1000 of 1000")
+    player.terminal.add("q".bytes)
   })
+
+  replay_a_random_carnival()
 }
