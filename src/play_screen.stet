@@ -51,7 +51,15 @@ fn heading(carnival: Game) {
   })
 }
 
-fn describing(edit state: App) {
+// A text input forgets its cursor and its undo in any frame that leaves it out. So call this in
+// place of `show`, whenever something else is on the screen. It draws nothing.
+pub fn keep_line(edit state: App) {
+  if state.game.current.outcome is none {
+    ui.column(height: :fixed(0), () => show_line(edit state))
+  }
+}
+
+fn show_line(edit state: App) {
   ui.row(() => {
     ui.label("Your friend is: ", style: palette.accent)
     var line = copy state.game.current.line
@@ -60,6 +68,10 @@ fn describing(edit state: App) {
     state.describe(line)
     if is_sent { state.send() }
   })
+}
+
+fn describing(edit state: App) {
+  show_line(edit state)
 
   played = state.game.current
   ui.column(height: :fixed(hearing_rows), () => {

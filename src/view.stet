@@ -15,14 +15,10 @@ const min_height = 24
 const max_height = 29
 
 // This runs again after every key or timer, so change the state only inside a handler.
-//
-// A text input forgets its cursor and its undo in any frame that leaves it out. So the crowd's
-// screen is in every frame, and anything else is shown by covering it.
 pub fn show(edit state: App) {
   ui.with_size((columns, rows) => {
     if columns < width or rows < min_height {
-      // With no height, the line isn't scrolled to suit a narrow terminal.
-      ui.column(height: :fixed(0), () => play_screen.show(edit state))
+      play_screen.keep_line(edit state)
       return cover(
         () => ui.text(
           "The crowd needs a terminal of {width} by {min_height}, and this one is {columns} by {rows}. Make it larger, or press Ctrl-C to quit."
@@ -32,9 +28,11 @@ pub fn show(edit state: App) {
 
     if ui.every("wave", wave_beat) { state.is_offbeat = not state.is_offbeat }
 
-    centered(columns, rows, () => play_screen.show(edit state))
-    if state.screen is not :playing {
-      cover(() => centered(columns, rows, () => show_page(edit state)))
+    if state.screen is :playing {
+      centered(columns, rows, () => show_screen(edit state))
+    } else {
+      play_screen.keep_line(edit state)
+      cover(() => centered(columns, rows, () => show_screen(edit state)))
     }
   })
 }
@@ -47,16 +45,15 @@ fn centered(columns: Size, rows: Size, screen: fn()) {
   })
 }
 
-// The dialog keeps keys from reaching the crowd's screen. The overlay hides both that screen and
-// the dialog's own box.
+// The dialog keeps keys from reaching the hidden line, and the overlay hides the dialog's own box.
 fn cover(screen: fn()) {
   ui.dialog("cover", "", () => ui.overlay(:top_left, width: :fill, height: :fill, screen))
 }
 
-fn show_page(edit state: App) {
+fn show_screen(edit state: App) {
   match state.screen {
     :welcome => help_screen.welcome(edit state)
-    :playing => {}
+    :playing => play_screen.show(edit state)
     :menu => help_screen.menu(edit state)
     :question(question, chosen) => question_screen.show(edit state, question, chosen)
     :scores => score_screen.show(edit state)
