@@ -56,6 +56,11 @@ pub fn App.ask(edit self, question: Question) {
 
 pub fn App.switch_choice(edit self) {
   claim @game == old @game
+  claim if old @screen is :question(asked, before) {
+    @screen is :question(still_asked, after) and still_asked == asked and after != before
+  } else {
+    @screen == old @screen
+  }
 
   :question(question, chosen) = @screen else return
   @screen = :question(question, if chosen is :no { :yes } else { :no })

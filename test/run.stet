@@ -66,6 +66,9 @@ fn Player.ramble(edit self) {
   @press(pasted("beside someone ".repeat(5000)), until: "Words 5000 of")
   @press("\r", until: "The messenger won't go. That's more words than the budget allows.")
   @press("\x15" + pasted("not left of someone not red ".repeat(2500)), until: "Words 10000 of")
+  @press("\x15" + pasted("bl\u{2060}ue blue\u{200b}bell red ".repeat(3000)), until: "Words 6000 of")
+  @press("\x1b", until: "back to the crowd")
+  @press("q\r", until: "Words 6000 of")
   @press("\x15" + pasted("um ".repeat(20_000)), until: "Words 0 of")
 }
 
