@@ -72,6 +72,8 @@ None.
 - Each crowd shows how many words its briefest description has, and its budget is two or three more.
 - At a question, every key but Tab, Enter and Esc does nothing, even Shift-Tab and the arrows, and
   so does a paste. Ctrl-C, Ctrl-Z and Ctrl-L work there as they do everywhere.
+- A terminal sends Alt as Esc, so an Esc that's followed within 50 ms by a letter is taken for Alt
+  and that letter, and doesn't open the help.
 - Giving up on a crowd earns nothing, and the carnival goes on. Nothing is saved between runs.
 - A terminal that's too small shows only a notice and ignores what's typed, and the game goes on
   when it's larger, with my line, my cursor and any question as I left them.

@@ -61,7 +61,8 @@ spell a word, to fit a description and to single someone out. A crowd's *answer*
 that you're shown if you give up.
 
 - **Hearing.** The messenger hears exactly the known words in your line, in order and in either
-  case. An unknown word adds nothing, so it costs nothing and doesn't change who waves.
+  case. An unknown word adds nothing, so it costs nothing and doesn't change who waves. An
+  invisible character can be put anywhere in your line, and the same words are heard.
 - **Waving.** The people who wave are exactly those who fit those words, or who fit the answer once
   you've given up.
 - **Not.** If your description is a single look, or starts with a neighbor word and has no `and`,
@@ -82,6 +83,9 @@ that you're shown if you give up.
 - **The offer.** A win earns just the points that were on offer for that description.
 - **Tips.** A crowd has a tip exactly when the one just before it, in the same carnival, earned a
   star. The score moves only when you find your friend.
+- **Asking first.** A crowd is given up only while that question is being asked, with Yes chosen. A
+  question starts on No. Opening the help, asking, switching the answer and going back to the crowd
+  leave your line, your tip and your score as they were. Quitting and the cursor are only tested.
 - **The carnival.** The ten crowds are played once each and in order, with one reveler in each
   place. A crowd has to be won or given up before the next, and the last before the scores. The
   score is the sum of their points, with each counted once.
@@ -94,7 +98,7 @@ that you're shown if you give up.
 - That the libraries don't panic, and that the one `panic` in src/prose.stet is never reached, are
   only tested.
 - They take how each word is spelled from the code, and a test compares that with the table above.
-  What counts as a letter or an accent is the unicode library's decision.
+  What counts as a letter, an accent or invisible is the unicode library's decision.
 
 ## What's checked as it runs
 Crowds are dealt at random, and each is searched before you see it. One that doesn't match its advice
@@ -105,6 +109,10 @@ and its briefest count is dealt again. It's proved that this check passes just t
   reveler's place, costume, hearts and arms are read back off the screen, without color.
 - That each crowd shows the right advice, budget and briefest count, and that the remarks and the
   purse under it agree with the arms, the words and what a win pays.
+- That the sum in every purse is true, and fits on its row.
+- That until the scores, no run of typed text, pastes, Esc and Enter gives up a crowd or quits.
+- That after the help, a No or a terminal that was too small, the screen and the cursor are as you
+  left them, and editing goes on as if you'd never been away.
 - That a tip is told of under the star, except in the tenth crowd, and shown in the next heading.
 - That each mask is the color that its word says.
 - That all nineteen words and the whole help fit at 80 by 24.
@@ -112,5 +120,6 @@ and its briefest count is dealt again. It's proved that this check passes just t
   costs the same and makes the same people wave when it's typed back in.
 - That the screen shows the answer, and that as it's put into English it leads just as far and can
   be typed back in at the same cost. That's played for every crowd of carnivals 1 to 40.
-- That a carnival's number gives the same crowds each time.
-- Two whole carnivals, played through the built program by test/run.stet.
+- That a carnival's number gives the same crowds each time, and fits in every heading at 80 by 24.
+- Two whole carnivals, played through the built program by test/run.stet, and a random one that's
+  left early and started again by its number.
