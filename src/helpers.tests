@@ -25,6 +25,9 @@ pub fn costume_of(looks: Str) -> Costume {
   dressed
 }
 
+// Puts all the words of a screen on one line, with one space between them.
+pub fn squeezed(screen: Str) -> Text { screen.words().list().join(" ") }
+
 // How many neighbors away the words lead, which is the most links in any one clause.
 pub fn reach_of(said: [Word]) -> Int {
   clauses = said.split_where(word => word is :also)

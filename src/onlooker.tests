@@ -1,10 +1,12 @@
-// Reads the crowd off a screen's text as a player would, with no color. It learns what each shape
+// Reads a screen's text as a player would, with no color. It learns what each shape in the crowd
 // means from the vocabulary on that screen, and shares no code with what drew it.
 import ./crowd { Reveler }
-import ./helpers { costume_of }
+import ./helpers { costume_of, squeezed }
 
 // The lists are in reading order.
 pub data Sight { everyone: List<Reveler>, has_hearts: List<Bool>, waving: List<Bool> }
+
+pub fn Sight.count_waving(self) -> Int { @waving.count(is_raised => is_raised) }
 
 type Grid { rows: List<List<Char>> }
 
@@ -68,4 +70,19 @@ fn is_waving(grid: Grid, spot: Spot) -> Bool {
   is_raised = beside_face == ('\\', '/') or beside_face == ('|', '|')
   if is_raised == (beside_body == ('/', '\\')) { panic("the arms are neither up nor down") }
   is_raised
+}
+
+pub fn heading_on(screen: Str) -> Text { squeezed(screen.lines()[0]) }
+
+// Returns what the messenger hears, which has two rows.
+pub fn heard_on(screen: Str) -> Text {
+  (_, some(rest)) = screen.cut_text("The messenger hears: ") else panic("nothing was heard")
+  squeezed(rest.lines().first_items(2).join(" "))
+}
+
+// Returns the answer that's shown when a crowd ends without a star.
+pub fn answer_on(screen: Str) -> Text {
+  shown = squeezed(screen)
+  (_, some(rest)) = shown.cut_text("your friend is: ") else panic("there's no answer in {shown}")
+  rest.cut('.').0
 }

@@ -1,4 +1,5 @@
 import random
+import ./helpers { squeezed }
 import ./puzzle { Level, Puzzle }
 
 // Returns the rows of a screen, as lists of cells.
@@ -52,7 +53,7 @@ test "the whole vocabulary fits beside the crowd" {
 test "each word has the right picture" {
   var frame = Frame.new((width - crowd_width, crowd_height))
   draw_vocabulary(edit frame, [])
-  listed = frame.text().replace("│", "").words().list().join(" ")
+  listed = squeezed(frame.text().replace("│", ""))
   expect listed.starts_with("█ tall ▄ short WWW crowned (_) horned _/~ plumed ")
   expect listed.ends_with(
     " [X] drummer o°o juggler -=♪ piper ← → beside ←left →right ↑above ↓below +and ×not"

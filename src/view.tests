@@ -1,53 +1,20 @@
-// A Session runs the view with no terminal.
 import random
-import extra/tui
-import ./crowd
-import ./helpers { all_within_a_step, reach_of }
-import ./onlooker { Sight, look_at }
+import ./helpers { all_within_a_step, reach_of, squeezed }
+import ./onlooker { answer_on, heading_on, heard_on, look_at }
+import ./players { Player, expect_shown, on_no, on_yes, sight_of, tip_notice }
 import ./prose
 import ./puzzle { Level, Puzzle }
 import ./search
 import ./words
 
-const tip_notice = "The messenger tips you 10 for the next crowd."
-const on_no = "[ No ] Yes"
-const on_yes = "No [ Yes ]"
-
-type Player { state: App, session: ui.Session }
-
-// In this carnival's first crowd, the friend is the only blue mask, and one of six who are tall.
-fn Player.at_welcome() -> Player {
-  Player { state: App.new(7), session: ui.Session.new((80, 24)) }
-}
-
-fn Player.new() -> Player {
-  var player = Player.at_welcome()
-  _ = player.press("\r")
-  player
-}
-
-// Returns the text on the screen after these keys are typed.
-fn Player.press(edit self, keys: Str) -> Text { @frame_after(keys).text() }
-
-fn Player.frame_after(edit self, keys: Str) -> tui.Frame {
-  @session.send_keys(keys)
-  @session.render((edit provider) => with ui.View = edit provider { show(edit @state) })
-}
-
-fn Player.answer(edit self) -> Text {
-  @press("\x15{prose.tell(@state.game.current.puzzle.answer)}\r")
-}
-
-fn raised_arms(screen: Str) -> Int { screen.count(")/") + screen.count(")|") }
-
 test "the crowd waves as the description is typed and erased" {
   var player = Player()
-  expect raised_arms(player.press("")) == 10
-  expect raised_arms(player.press("tal")) == 10
+  expect look_at(player.press("")).count_waving() == 10
+  expect look_at(player.press("tal")).count_waving() == 10
 
   screen = player.press("l")
-  expect raised_arms(screen) == 6 and screen.contains("along with 5 others")
-  expect raised_arms(player.press("\x7f")) == 10
+  expect look_at(screen).count_waving() == 6 and screen.contains("along with 5 others")
+  expect look_at(player.press("\x7f")).count_waving() == 10
 }
 
 test "the arms keep moving" {
@@ -55,7 +22,7 @@ test "the arms keep moving" {
   before = player.press("blue")
   player.session.advance(400ms)
   after = player.press("")
-  expect before != after and raised_arms(after) == 1
+  expect before != after and look_at(after).count_waving() == 1
 }
 
 test "the screen shows what was heard, and what it costs" {
@@ -63,11 +30,6 @@ test "the screen shows what was heard, and what it costs" {
   screen = player.press("the TALL quiet one in blue")
   expect screen.contains("The messenger hears: a tall blue mask")
   expect screen.contains("Words 2 of 4 · Briefest 1 · Purse 120 - 2×20 = 80")
-}
-
-fn heard_on(screen: Str) -> Text {
-  (_, some(rest)) = screen.cut_text("The messenger hears: ") else panic("nothing was heard")
-  rest.lines().first_items(2).join(" ").words().list().join(" ")
 }
 
 fn expect_heard_in_full(line: Str) {
@@ -107,7 +69,7 @@ test "a longer description is shown the briefest, and Enter starts the next crow
 
   screen = player.press("\r")
   expect screen.contains("Crowd 2 of 10") and screen.contains("Score 80")
-  expect player.state.game.current.line == "" and raised_arms(screen) == 18
+  expect player.state.game.current.line == "" and look_at(screen).count_waving() == 18
 }
 
 test "every crowd fits on the smallest screen, and can be won" {
@@ -115,7 +77,7 @@ test "every crowd fits on the smallest screen, and can be won" {
   for level in Level.all {
     screen = player.press("")
     expect screen.contains(level.title) and not screen.contains("…")
-    expect raised_arms(screen) == level.rows * level.columns
+    expect look_at(screen).count_waving() == level.rows * level.columns
     expect player.answer().contains("★")
     _ = player.press("\r")
   }
@@ -124,15 +86,15 @@ test "every crowd fits on the smallest screen, and can be won" {
 }
 
 test "following the advice on the screen earns 100 in every crowd of carnival 22" {
-  var player = Player { state: App.new(22), session: ui.Session.new((80, 24)) }
+  var player = Player.at_welcome(22)
   advice = [
     "Describe the reveler with",
     "Say who your friend is beside, left of, right of, above or below.",
     "Describe a neighbor's neighbor",
   ]
   for reach in [0, 0, 0, 1, 1, 1, 2, 2, 2, 2] {
-    screen = player.press("\r").words().list().join(" ")
-    dealt = player.state.game.current.puzzle
+    screen = squeezed(player.press("\r"))
+    dealt = player.puzzle()
     budget = dealt.level.budget
     expect screen.contains(advice[reach])
     expect screen.contains("Words 0 of {budget} · Briefest {dealt.answer.size} ")
@@ -196,7 +158,7 @@ test "giving up shows the answer, with the friend waving alone" {
   _ = player.press("red\x1b")
   screen = player.press("g\t\r")
   expect screen.contains("your friend is: a blue mask.") and screen.contains("Score 0")
-  expect raised_arms(screen) == 1
+  expect look_at(screen).count_waving() == 1
   expect not player.press("\x1b").contains("give up")
 }
 
@@ -217,11 +179,6 @@ test "shrinking a large terminal draws the same screen as starting small" {
   expect player.press("") == small
 }
 
-fn Player.give_up(edit self) -> Text {
-  _ = @press("\x1b")
-  @press("g\t\r")
-}
-
 test "a refusal isn't carried into the next crowd" {
   var player = Player()
   _ = player.press("\r")
@@ -238,7 +195,7 @@ test "the scores list every crowd, and n starts a new carnival" {
     _ = player.give_up()
   }
 
-  screen = player.press("\r").words().list().join(" ")
+  screen = squeezed(player.press("\r"))
   expect screen.contains("The Quay 2 1 80 The Fish Market 2 2 ★ 100 The Lantern Bridge gave up 3 0")
   expect screen.contains("Midnight gave up 6 0 You scored 180 of 1000.")
   expect screen.contains("carnival 7.") and not screen.contains("…")
@@ -249,28 +206,10 @@ test "the scores list every crowd, and n starts a new carnival" {
   expect player.state.game == App.new(22).game
 }
 
-// Gives up on each crowd before this one, which is counted from 1.
-fn Player.at_crowd(carnival: u32, number: Int) -> Player {
-  var player = Player { state: App.new(carnival), session: ui.Session.new((80, 24)) }
-  _ = player.press("\r")
-  for _ in 1..number {
-    _ = player.give_up()
-    _ = player.press("\r")
-  }
-
-  player
-}
-
-fn answer_on(screen: Str) -> Text {
-  shown = screen.words().list().join(" ")
-  (_, some(rest)) = shown.cut_text("your friend is: ") else panic("there's no answer in {shown}")
-  rest.cut('.').0
-}
-
 test "the tenth crowd shows all 32 revelers and all nineteen words on the smallest screen" {
   var player = Player.at_crowd(7, 10)
   screen = player.press("")
-  expect look_at(screen) == sight_of(player.state.game.current.puzzle, [])
+  expect look_at(screen) == sight_of(player.puzzle(), [])
   expect look_at(screen).everyone.size == 32 and not screen.contains("…")
 
   listed = screen.lines().flat_map(line => words.hear(line.cut_text("│").1 else ""))
@@ -304,7 +243,7 @@ test "in carnivals 1 to 40, the answers that are shown follow the advice and sco
   var counts = List<Int>(), reaches = List<Int>()
   for number in 1..=10 {
     if number >= 7 {
-      dealt = player.state.game.current.puzzle
+      dealt = player.puzzle()
       seen = look_at(player.press(prose.tell(all_within_a_step(dealt.everyone, dealt.friend))))
       expect seen.waving[dealt.friend] and seen.waving != seen.has_hearts
       _ = player.press("\x15")
@@ -344,21 +283,9 @@ test "'no' and 'mask' are free, and 'and' goes back to the friend" (carnival: u3
   )
 }
 
-fn expect_shown(screen: Str, parts: [Str]) {
-  shown = screen.words().list().join(" ")
-  for part in parts { expect shown.contains(part) }
-}
-
 fn expect_no_tip(screen: Str, parts: [Str]) {
   expect not screen.lower_ascii().contains("tip")
   expect_shown(screen, parts)
-}
-
-// Earns the star in the first crowd, and goes on to the second.
-fn Player.with_tip() -> Player {
-  var player = Player()
-  _ = player.press("blue\r\r")
-  player
 }
 
 test "a star earns a tip, which goes in the next purse and not the score" {
@@ -527,7 +454,7 @@ fn Player.type_blindly(edit self, typing: Typing) -> Text {
     :q => @press("q")
     :escape => @press("\x1b")
     :enter => @press("\r")
-    :answer => @press("\x15{prose.tell(@state.game.current.puzzle.answer)}")
+    :answer => @press("\x15{prose.tell(@puzzle().answer)}")
   }
 }
 
@@ -717,11 +644,9 @@ test "every purse that can be shown adds up, and fits on its row with the way to
   }
 }
 
-fn Player.paste(edit self, text: Str) -> Text { @press("\x1b[200~{text}\x1b[201~") }
-
 test "an invisible character doesn't split a word" {
   screen = Player().paste(each("blue\u{200b}bell", "me\u{ad}tall", "tall\u{200b}blue"))
-  expect screen.contains("Words 0 of") and raised_arms(screen) == 10
+  expect screen.contains("Words 0 of") and look_at(screen).count_waving() == 10
 }
 
 test "an invisible character doesn't hide a word" {
@@ -735,8 +660,6 @@ test "an invisible character doesn't hide a word" {
 test "a no-break space and a hyphen come between words" {
   expect_shown(Player().paste(each("tall\u{a0}blue", "tall-blue")), ["Words 2 of"])
 }
-
-fn heading_on(screen: Str) -> Text { screen.lines()[0].words().list().join(" ") }
 
 test "the heading gives the carnival's number, before and after the crowd ends" {
   expect heading_on(Player().press("")) == "The Quay Crowd 1 of 10 Carnival 7 Score 0"
@@ -769,20 +692,11 @@ test "the longest heading fits on the smallest screen" {
     == "The Hall of Mirrors Crowd 9 of 10 Tip 10 Carnival 4294967295 Score 100"
 }
 
-// What a player should see of this crowd after these words.
-fn sight_of(dealt: Puzzle, said: [words.Word]) -> Sight {
-  Sight {
-    everyone: dealt.everyone,
-    has_hearts: List.filled_by(dealt.everyone.size, at => at == dealt.friend),
-    waving: crowd.wavers(dealt.everyone, said),
-  }
-}
-
 test "in every crowd, each word raises the right arms, and every costume can be read off the screen" {
   var player = Player()
   player.session.resize(each((80, 24), (131, 40)))
   for _ in Level.all {
-    dealt = player.state.game.current.puzzle
+    dealt = player.puzzle()
     for word in words.vocabulary {
       player.session.advance(400ms)
       expect look_at(player.press("\x15{word.spelling()}")) == sight_of(dealt, [word])
@@ -824,9 +738,6 @@ test "whatever is pressed, the wavers on the screen are those who fit the line" 
 
     played = player.state.game.current
     if screen.contains("Your friend is: ") and played.outcome is none {
-      fitting = crowd.wavers(played.puzzle.everyone, words.hear(played.line))
-      (above_line, _) = screen.cut_text("Your friend is: ")
-      expect raised_arms(above_line) == fitting.count(fits => fits)
       expect look_at(screen) == sight_of(played.puzzle, words.hear(played.line))
     }
 
@@ -916,7 +827,7 @@ fn Model.check(self, screen: Str, carnival: u32, dealt: Puzzle) {
 // What's written under the crowd has to agree with the arms that can be seen.
 fn check_remarks(screen: Str, dealt: Puzzle, used: Size, tip: Int) {
   seen = look_at(screen)
-  raised = seen.waving.count(is_waving => is_waving)
+  raised = seen.count_waving()
   remark: Text = if used > dealt.level.budget {
     "more words than the budget allows"
   } else if seen.waving == seen.has_hearts {
@@ -945,7 +856,7 @@ test "the remarks under the crowd are right for each count of words and of waver
   var player = Player()
   line = each("", "blue", "red", "red blue", "blue ".repeat(4), "blue ".repeat(5))
   screen = player.press(line)
-  check_remarks(screen, player.state.game.current.puzzle, words.hear(line).size, tip: 0)
+  check_remarks(screen, player.puzzle(), words.hear(line).size, tip: 0)
 }
 
 type Step =
@@ -978,15 +889,14 @@ fn Step.keys(self, dealt: Puzzle) -> Text {
 // Takes these steps on the screen and in the model, and returns the scores of the carnivals that
 // end.
 fn play_beside_model(seed: u32, steps: [Step]) -> List<Int> {
-  var player = Player { state: App.new(seed), session: ui.Session.new((80, 24)) }
+  var player = Player.at_crowd(seed, 1)
   var model = Model {}, scores = List<Int>()
-  _ = player.press("\r")
   for step in steps {
-    dealt = copy player.state.game.current.puzzle
+    dealt = player.puzzle()
     keys = step.keys(dealt)
     for key in keys.chars { model.press(key, dealt) }
     screen = player.press(keys)
-    model.check(screen, player.state.game.seed, player.state.game.current.puzzle)
+    model.check(screen, player.state.game.seed, player.puzzle())
     if model.page is :scores and step is :enter { scores.push(model.score) }
   }
 
