@@ -57,6 +57,11 @@ pub fn Player.press(edit self, keys: Str) -> Text { @frame_after(keys).text() }
 
 pub fn Player.paste(edit self, text: Str) -> Text { @press("\x1b[200~{text}\x1b[201~") }
 
+pub fn Player.resize(edit self, size: (Int, Int)) -> Text {
+  @session.resize(size)
+  @press("")
+}
+
 pub fn Player.answer(edit self) -> Text { @press("\x15{prose.tell(@puzzle().answer)}\r") }
 
 pub fn Player.give_up(edit self) -> Text {

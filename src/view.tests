@@ -1,5 +1,6 @@
 import random
 import ./helpers { all_within_a_step, reach_of, squeezed }
+import ./moves { Move, make_move }
 import ./onlooker { answer_on, heading_on, heard_on, look_at }
 import ./players { Player, expect_shown, on_no, on_yes, sight_of, tip_notice }
 import ./prose
@@ -439,48 +440,39 @@ test "Ctrl-C quits at once in a crowd, in the help and at a question" {
 }
 
 // What someone might do who thinks that they're still writing a description.
-type Typing = say(words.Word) | letters(Text) | paste(Text) | g | q | escape | enter | answer
-
-fn Player.type_blindly(edit self, typing: Typing) -> Text {
-  match typing {
-    :say(word) => @press("{word.spelling()} ")
-    :letters(text) =>
-      @press(text.char_list().filter(char => char >= ' ').map(char => "{char}").join(""))
-    :paste(text) => {
-      @session.send_event(:paste("{text}\t\r"))
-      @press("")
-    }
-    :g => @press("g")
-    :q => @press("q")
-    :escape => @press("\x1b")
-    :enter => @press("\r")
-    :answer => @press("\x15{prose.tell(@puzzle().answer)}")
-  }
-}
+type Slip = Move
+  where it is :say(_)
+    | :letters(_)
+    | :paste(_)
+    | :letter_g
+    | :letter_q
+    | :escape
+    | :enter
+    | :type_answer
 
 fn Player.crowds_given_up(self) -> Int { @state.game.outcomes().count(ended => ended is :gave_up) }
 
-fn expect_nothing_lost(level: Level, run: [Typing]) {
+fn expect_nothing_lost(level: Level, run: [Slip]) {
   var player = Player.at_crowd(7, Int(level) + 1)
   given_up = player.crowds_given_up()
-  for typing in run {
-    if player.type_blindly(typing).contains("The masks come off") { return }
+  for slip in run {
+    if make_move(edit player, slip).contains("The masks come off") { return }
     expect not player.session.has_quit() and player.crowds_given_up() == given_up
   }
 }
 
 test "until the scores, no run of typed text, pastes, Esc and Enter gives up or quits" (
   level: Level,
-  run: List<Typing>,
+  run: List<Slip>,
 ) {
   expect_nothing_lost(level, run.first_items(40))
 }
 
 // Generated runs seldom get far into the help.
 test "nor does any short run after an Esc, in a crowd that's open or won" {
-  starts: List<List<Typing>> = [[:escape], [:answer, :enter, :escape]]
-  slips: List<Typing> = [:g, :q, :escape, :enter, :letters("y "), :paste("g")]
-  expect_nothing_lost(:quay, each(starts) + [each(slips), each(slips), each(slips), Typing.enter])
+  starts: List<List<Slip>> = [[:escape], [:type_answer, :enter, :escape]]
+  slips: List<Slip> = [:letter_g, :letter_q, :escape, :enter, :letters("y "), :paste("g")]
+  expect_nothing_lost(:quay, each(starts) + [each(slips), each(slips), each(slips), Move.enter])
 }
 
 test "the help, a No and the notice of a small terminal all leave the cursor where it was" {
@@ -707,35 +699,23 @@ test "in every crowd, each word raises the right arms, and every costume can be 
   }
 }
 
-type Move =
-  | say(words.Word)
-  | type_text(Text)
-  | erase
-  | enter
-  | escape
-  | give_up
-  | answer
-  | resize(u8, u8)
+// Any keys and any size, with enough whole answers and giving up to get through the crowds.
+type Meddling = Move
+  where it is :say(_)
+    | :any_keys(_)
+    | :erase
+    | :enter
+    | :escape
+    | :give_up
+    | :send_answer
+    | :resize(..)
 
 test "whatever is pressed, the wavers on the screen are those who fit the line" (
-  moves: List<Move>,
+  moves: List<Meddling>,
 ) {
   var player = Player()
   for move in moves.first_items(40) {
-    screen = match move {
-      :say(word) => player.press(" {word.spelling()} ")
-      :type_text(text) => player.press(text)
-      :erase => player.press("\x7f")
-      :enter => player.press("\r")
-      :escape => player.press("\x1b")
-      :give_up => player.give_up()
-      :answer => player.answer()
-      :resize(columns, rows) => {
-        player.session.resize((columns, rows))
-        player.press("")
-      }
-    }
-
+    screen = make_move(edit player, move)
     played = player.state.game.current
     if screen.contains("Your friend is: ") and played.outcome is none {
       expect look_at(screen) == sight_of(played.puzzle, words.hear(played.line))
@@ -859,32 +839,18 @@ test "the remarks under the crowd are right for each count of words and of waver
   check_remarks(screen, player.puzzle(), words.hear(line).size, tip: 0)
 }
 
-type Step =
-  | say(words.Word)
-  | mumble
-  | erase
-  | clear
-  | enter
-  | escape
-  | letter_g
-  | tab
-  | answer
-  | pad
-
-fn Step.keys(self, dealt: Puzzle) -> Text {
-  match self {
-    :say(word) => " {word.spelling()}"
-    :mumble => ", Nor É 4"
-    :erase => "\x7f"
-    :clear => "\x15"
-    :enter => "\r"
-    :escape => "\x1b"
-    :letter_g => "g"
-    :tab => "\t"
-    :answer => "\x15{prose.tell(dealt.answer)}"
-    :pad => " AND"
-  }
-}
+// The moves whose keys the model can follow.
+type Step = Move
+  where it is :say(_)
+    | :pad
+    | :mumble
+    | :erase
+    | :clear
+    | :enter
+    | :escape
+    | :tab
+    | :letter_g
+    | :type_answer
 
 // Takes these steps on the screen and in the model, and returns the scores of the carnivals that
 // end.
@@ -909,8 +875,8 @@ test "the screen agrees with a plain model of the carnival" (seed: u32, steps: L
 
 test "it agrees on the tips, however three crowds in a row end" {
   endings: List<List<Step>> = [
-    [:answer, :enter, :enter],
-    [:answer, :pad, :enter, :enter],
+    [:type_answer, :enter, :enter],
+    [:type_answer, :pad, :enter, :enter],
     [:escape, :letter_g, :tab, :enter, :enter],
   ]
   _ = play_beside_model(7, each(endings) + each(endings) + each(endings))
@@ -921,11 +887,11 @@ test "it still agrees after a long random walk through a whole carnival" {
   seed = each(0..3)
   var rng = random.new(seed), steps = List<Step>()
   for _ in 0..70 {
-    said = Step.say(words.vocabulary[rng.below(words.vocabulary.size)])
+    said = Move.say(words.vocabulary[rng.below(words.vocabulary.size)])
     runs: List<List<Step>> = [
-      [:answer, :enter, :enter],
-      [:answer, :pad, :mumble, :enter],
-      [:answer, :pad, :pad, :pad, :pad, :enter],
+      [:type_answer, :enter, :enter],
+      [:type_answer, :pad, :mumble, :enter],
+      [:type_answer, :pad, :pad, :pad, :pad, :enter],
       [:escape, :letter_g, :tab, :enter, :enter],
       [:escape, :letter_g, said, :enter],
       [:escape, :letter_g, :tab, :escape],
