@@ -62,7 +62,7 @@ test "every description of up to four words is typed back in as the same one" {
   }
 }
 
-test "typing it back in costs the same, leads as far, and the same people wave" (said: List<Word>) {
+test "what's told can be typed back in, for the same cost, reach and wavers" (said: List<Word>) {
   var rng = random.new(1)
   everyone = Puzzle.deal(:opera, edit rng).everyone
   again = words.hear(tell(said))

@@ -21,7 +21,7 @@ test "the last four crowds take the neighbors of neighbors" {
   expect Level.all.map(level => level.reach) == [0, 0, 0, 1, 1, 1, 2, 2, 2, 2]
 }
 
-test "there, saying everything about the friend and their neighbors isn't enough" {
+test "in the last four crowds, saying all about the friend and their neighbors isn't enough" {
   made = dealt(each(Level.all.last_items(4)), each(0..5))
   waving = crowd.wavers(made.everyone, all_within_a_step(made.everyone, made.friend))
   expect waving[made.friend] and waving.count(is_waving => is_waving) > 1
@@ -85,7 +85,8 @@ test "every crowd's answer follows its advice, in the briefest count" (level: Le
   expect advice_wins(dealt(level, seed))
 }
 
-test "the ninth crowd of these carnivals once took a third neighbor" {
+// Random seeds seldom deal a crowd whose briefest description needs a third neighbor. These do.
+test "a crowd that needs a third neighbor is dealt again" {
   var rng = random.stream(each(22, 23, 26, 43), Int(Level.mirrors))
   expect advice_wins(Puzzle.deal(:mirrors, edit rng))
 }

@@ -44,7 +44,7 @@ test "nothing that leads farther than the limit is returned" {
   expect briefest_in(rows, 2, max_reach: 1) == "(none)"
 }
 
-test "it's as brief as trying every description" {
+test "what the search finds is as brief as trying every description" {
   var rng = random.new(each(0..6))
   looks = ["red", "blue", "tall red", "red", "blue"]
   rows =

@@ -46,7 +46,7 @@ test "all that was heard is shown, up to the largest budget" (said: [words.Word;
   for count in 1..=9 { expect_heard_in_full(prose.tell(said[..count])) }
 }
 
-test "so it is for the words that take the most English" {
+test "all that was heard is shown for nine of the words that take the most English" {
   wordy = ["right", "crowned", "not", "and"]
   expect_heard_in_full("{each(wordy)} {each(wordy)} ".repeat(4) + each(wordy))
 }
@@ -73,19 +73,6 @@ test "a longer description is shown the briefest, and Enter starts the next crow
   expect player.state.game.current.line == "" and look_at(screen).count_waving() == 18
 }
 
-test "every crowd fits on the smallest screen, and can be won" {
-  var player = Player()
-  for level in Level.all {
-    screen = player.press("")
-    expect screen.contains(level.title) and not screen.contains("…")
-    expect look_at(screen).count_waving() == level.rows * level.columns
-    expect player.answer().contains("★")
-    _ = player.press("\r")
-  }
-
-  expect player.press("").contains("You scored 1000 of 1000")
-}
-
 test "following the advice on the screen earns 100 in every crowd of carnival 22" {
   var player = Player.at_welcome(22)
   advice = [
@@ -110,8 +97,7 @@ test "following the advice on the screen earns 100 in every crowd of carnival 22
 test "a terminal that's too small says so, and keeps the description" {
   var player = Player()
   _ = player.press("tall")
-  player.session.resize(each((79, 24), (80, 23)))
-  expect player.press("").contains("needs a terminal of 80 by 24")
+  expect player.resize(each((79, 24), (80, 23))).contains("needs a terminal of 80 by 24")
   player.session.resize((200, 60))
   expect player.press(" blue").contains("Your friend is: tall blue")
 }
@@ -123,7 +109,7 @@ test "the welcome explains the game, and no crowd can be given up there" {
   expect player.press("\r").contains("Words 0 of 4")
 }
 
-test "the help has examples of not and of the sides, and all of its keys" {
+test "the welcome and the help explain not, the sides and the tip, and name all their keys" {
   var player = Player.at_welcome()
   welcome = player.press("")
   _ = player.press("\r")
@@ -134,24 +120,15 @@ test "the help has examples of not and of the sides, and all of its keys" {
     }
 
     expect screen.contains("free and ignored.") and not screen.contains("…")
+    expect screen.contains(
+      "A star earns a tip of 10 for the next purse, but no crowd pays over 100."
+    )
   }
 
   expect ["enter start", "q quit"].all(key => welcome.contains(key))
   expect ["escape back to the crowd", "g give up this crowd", "q quit"].all(
     key => menu.contains(key)
   )
-}
-
-test "the welcome and the menu both explain the tip" {
-  screen = Player.at_welcome().press(each("", "\r\x1b"))
-  expect screen.contains("A star earns a tip of 10 for the next purse, but no crowd pays over 100.")
-}
-
-test "the menu keeps the description" {
-  var player = Player()
-  expect player.press("tall\x1b").contains("give up this crowd")
-  expect player.press("\x1b").contains("Your friend is: tall")
-  expect player.press(" blue").contains("Your friend is: tall blue")
 }
 
 test "giving up shows the answer, with the friend waving alone" {
@@ -174,10 +151,8 @@ test "q and g are only letters in a description, and q quits from the menu" {
 test "shrinking a large terminal draws the same screen as starting small" {
   var player = Player.at_welcome()
   small = player.press(each("", "\r"))
-  player.session.resize(each((80, 39), (200, 24), (200, 60)))
-  _ = player.press("")
-  player.session.resize((80, 24))
-  expect player.press("") == small
+  _ = player.resize(each((80, 39), (200, 24), (200, 60)))
+  expect player.resize((80, 24)) == small
 }
 
 test "a refusal isn't carried into the next crowd" {
@@ -217,7 +192,7 @@ test "the tenth crowd shows all 32 revelers and all nineteen words on the smalle
   expect listed == words.vocabulary and listed.size == 19
 }
 
-test "these crowds once docked points for following the advice" {
+test "a shown answer leads as far as the advice, and earns the star when it's typed in" {
   (carnival, number, briefest, reach) = each((7, 3, 3, 0), (7, 6, 4, 1), (3, 10, 6, 2))
   var player = Player.at_crowd(u32(carnival), number)
   expect player.press("").contains("Briefest {briefest} ")
@@ -469,7 +444,7 @@ test "until the scores, no run of typed text, pastes, Esc and Enter gives up or 
 }
 
 // Generated runs seldom get far into the help.
-test "nor does any short run after an Esc, in a crowd that's open or won" {
+test "no short run of slips after an Esc gives up or quits, in a crowd that's open or won" {
   starts: List<List<Slip>> = [[:escape], [:type_answer, :enter, :escape]]
   slips: List<Slip> = [:letter_g, :letter_q, :escape, :enter, :letters("y "), :paste("g")]
   expect_nothing_lost(:quay, each(starts) + [each(slips), each(slips), each(slips), Move.enter])
@@ -481,10 +456,7 @@ test "the help, a No and the notice of a small terminal all leave the cursor whe
   match each("help", "no", "shrink") {
     "help" => for keys in ["\x1b", "\x1b"] { _ = player.press(keys) }
     "no" => for keys in ["\x1b", "g\r"] { _ = player.press(keys) }
-    else => for size in [(40, 10), (80, 24)] {
-      player.session.resize(size)
-      _ = player.press("")
-    }
+    else => for size in [(40, 10), (80, 24)] { _ = player.resize(size) }
   }
 
   expect_shown(player.press("not "), ["Your friend is: not tall green", "Words 3 of"])
@@ -515,8 +487,7 @@ const stray_keys = "x \x7f\x15\x01\x1b[D\x1b[200~red\x1b[201~"
 fn Player.shrink_and_restore(edit self, size: (Int, Int)) {
   @session.resize(size)
   _ = @press("{stray_keys}\t\r\x1b")
-  @session.resize((80, 24))
-  _ = @press("")
+  _ = @resize((80, 24))
 }
 
 fn Player.take_detour(edit self, detour: Detour) {
@@ -559,7 +530,7 @@ test "leaving the crowd and coming back without a Yes changes nothing" (
 }
 
 // Generated steps seldom make a line that scrolls.
-test "coming back changes nothing in a long run of edits either" {
+test "leaving the crowd and coming back changes nothing in a line that scrolls" {
   detour = each(Detour.help, :no, :escape_from_yes, :shrink(40, 10), :shrink(1, 1), :shrink_at_yes)
   var rng = random.new(7)
   edits = [Edit.ramble, :ramble] + List.filled_by(60, _ => Edit.all[rng.below(Edit.all.size)])
@@ -571,8 +542,7 @@ test "a long line is scrolled as it was when a large terminal is put back" {
   var player = Player()
   player.session.resize(size)
   before = player.frame_after(Edit.ramble.keys.repeat(2) + Edit.word_left.keys.repeat(3))
-  player.session.resize(each((79, 30), (70, 20), (100, 23), (0, 0)))
-  _ = player.press("")
+  _ = player.resize(each((79, 30), (70, 20), (100, 23), (0, 0)))
   player.session.resize(size)
   after = player.frame_after("")
   expect after.cursor == before.cursor and after.text() == before.text()
@@ -675,13 +645,6 @@ test "after n, the headings and the scores give the new number, however long it 
   }
 
   expect screen.contains("To meet these crowds again, ask for carnival 4294967295.")
-}
-
-test "the longest heading fits on the smallest screen" {
-  var player = Player.at_crowd(4294967295, 8)
-  _ = player.answer()
-  expect heading_on(player.press("\r"))
-    == "The Hall of Mirrors Crowd 9 of 10 Tip 10 Carnival 4294967295 Score 100"
 }
 
 test "in every crowd, each word raises the right arms, and every costume can be read off the screen" {

@@ -61,7 +61,7 @@ test "every invisible character is skipped, even one that counts as a letter or 
   expect count > 4000
 }
 
-test "a variation selector and a Hangul filler are among them" {
+test "a variation selector and a Hangul filler are invisible, and so are skipped" {
   expect heard("blue\u{fe0f} \u{3164}tall") == "blue tall"
 }
 
