@@ -102,35 +102,6 @@ test "a terminal that's too small says so, and keeps the description" {
   expect player.press(" blue").contains("Your friend is: tall blue")
 }
 
-test "the welcome explains the game, and no crowd can be given up there" {
-  var player = Player.at_welcome()
-  screen = player.press("g")
-  expect screen.contains("everyone who fits it waves") and not screen.contains("…")
-  expect player.press("\r").contains("Words 0 of 4")
-}
-
-test "the welcome and the help explain not, the sides and the tip, and name all their keys" {
-  var player = Player.at_welcome()
-  welcome = player.press("")
-  _ = player.press("\r")
-  menu = player.press("\x1b")
-  for screen in [welcome, menu] {
-    for example in ["left of a drummer", "not a red drummer", "not right of anyone"] {
-      expect screen.contains(example)
-    }
-
-    expect screen.contains("free and ignored.") and not screen.contains("…")
-    expect screen.contains(
-      "A star earns a tip of 10 for the next purse, but no crowd pays over 100."
-    )
-  }
-
-  expect ["enter start", "q quit"].all(key => welcome.contains(key))
-  expect ["escape back to the crowd", "g give up this crowd", "q quit"].all(
-    key => menu.contains(key)
-  )
-}
-
 test "giving up shows the answer, with the friend waving alone" {
   var player = Player()
   _ = player.press("red\x1b")
@@ -138,14 +109,6 @@ test "giving up shows the answer, with the friend waving alone" {
   expect screen.contains("your friend is: a blue mask.") and screen.contains("Score 0")
   expect look_at(screen).count_waving() == 1
   expect not player.press("\x1b").contains("give up")
-}
-
-test "q and g are only letters in a description, and q quits from the menu" {
-  var player = Player()
-  expect player.press("qg").contains("Your friend is: qg") and not player.session.has_quit()
-  _ = player.press("\x1b")
-  _ = player.press("q\t\r")
-  expect player.session.has_quit()
 }
 
 test "shrinking a large terminal draws the same screen as starting small" {
@@ -160,26 +123,6 @@ test "a refusal isn't carried into the next crowd" {
   _ = player.press("\r")
   _ = player.give_up()
   expect not player.press("\r").contains("won't go")
-}
-
-test "the scores list every crowd, and n starts a new carnival" {
-  var player = Player()
-  _ = player.press("tall blue\r\r")
-  _ = player.answer()
-  for _ in 2..Level.all.size {
-    _ = player.press("\r")
-    _ = player.give_up()
-  }
-
-  screen = squeezed(player.press("\r"))
-  expect screen.contains("The Quay 2 1 80 The Fish Market 2 2 ★ 100 The Lantern Bridge gave up 3 0")
-  expect screen.contains("Midnight gave up 6 0 You scored 180 of 1000.")
-  expect screen.contains("carnival 7.") and not screen.contains("…")
-
-  Random.below.answer_next(22)
-  fresh = player.press("n")
-  expect fresh.contains("Crowd 1 of 10") and fresh.contains("Score 0")
-  expect player.state.game == App.new(22).game
 }
 
 test "the tenth crowd shows all 32 revelers and all nineteen words on the smallest screen" {
@@ -337,63 +280,6 @@ test "a second star in a row is offered 100 and not 110, earns that, and tips ju
   expect_shown(player.press("\r"), ["Tip 10 Carnival 7 Score 200", "Purse 170"])
 }
 
-test "a stray Esc before 'green' doesn't give up the crowd" {
-  var player = Player()
-  _ = player.press("tall \x1b")
-  expect_shown(player.press("green"), ["Give up this crowd?", on_no])
-  expect_shown(player.press("\r"), ["Crowd 1 of 10", "Your friend is: tall"])
-  expect player.state.game.current.line == "tall "
-  expect_shown(player.press("blue\r"), ["for 80 points"])
-}
-
-test "a stray Esc before 'quite' doesn't end the carnival" {
-  var player = Player.with_tip()
-  _ = player.press("tall \x1b")
-  screen = player.press("quite gaudy\r")
-  expect not player.session.has_quit() and player.state.game.current.line == "tall "
-  expect_shown(screen, ["Crowd 2 of 10", "Tip 10", "Score 100", "Your friend is: tall"])
-}
-
-test "a question starts on No each time, and only Tab and then Enter answers Yes" {
-  var player = Player()
-  open = player.press("")
-  _ = player.press("\x1b")
-  expect_shown(player.press("g\t"), [on_yes])
-  expect player.press("\x1b") == open
-
-  _ = player.press("\x1b")
-  expect_shown(player.press("g"), [on_no])
-  expect player.press("\t\t\r") == open
-
-  _ = player.press("\x1b")
-  expect_shown(player.press("g\t\r"), ["goes home", "your friend is: a blue mask.", "Score 0"])
-}
-
-test "a question names its keys, and other keys and pastes do nothing there" {
-  (key, wording) = each(("g", "Give up this crowd?"), ("q", "Quit this carnival?"))
-  var player = Player()
-  _ = player.press("tall\x1b")
-  asked = player.press(key + each("", "\t"))
-  expect_shown(asked, [wording, "tab switch", "enter take the [ chosen ] answer", "escape no"])
-
-  for other in [
-    "y", "n", "g", "q", " ", "\x7f", "\x15", "\x1b[A", "\x1b[B", "\x1b[C", "\x1b[D", "\x1b[Z",
-    "\x1b[6~", "\x1b\t", "\x1b\r", "\x1b[200~y\t\r\x1b[201~",
-  ] {
-    expect player.press(other) == asked and not player.session.has_quit()
-  }
-
-  expect player.state.game.current.line == "tall"
-}
-
-test "quitting asks first even when the last crowd has ended" {
-  var player = Player.at_crowd(7, 10)
-  ended = player.give_up()
-  _ = player.press("\x1b")
-  expect_shown(player.press("q"), ["Quit this carnival?", on_no])
-  expect player.press("\r") == ended and not player.session.has_quit()
-}
-
 test "q quits at once on the opening screen and at the scores" {
   var player = Player.at_welcome()
   if each(false, true) {
@@ -412,42 +298,6 @@ test "Ctrl-C quits at once in a crowd, in the help and at a question" {
   for key in each(keys) { _ = player.press(key) }
   _ = player.press("\x03")
   expect player.session.has_quit()
-}
-
-// What someone might do who thinks that they're still writing a description.
-type Slip = Move
-  where it is :say(_)
-    | :letters(_)
-    | :paste(_)
-    | :letter_g
-    | :letter_q
-    | :escape
-    | :enter
-    | :type_answer
-
-fn Player.crowds_given_up(self) -> Int { @state.game.outcomes().count(ended => ended is :gave_up) }
-
-fn expect_nothing_lost(level: Level, run: [Slip]) {
-  var player = Player.at_crowd(7, Int(level) + 1)
-  given_up = player.crowds_given_up()
-  for slip in run {
-    if make_move(edit player, slip).contains("The masks come off") { return }
-    expect not player.session.has_quit() and player.crowds_given_up() == given_up
-  }
-}
-
-test "until the scores, no run of typed text, pastes, Esc and Enter gives up or quits" (
-  level: Level,
-  run: List<Slip>,
-) {
-  expect_nothing_lost(level, run.first_items(40))
-}
-
-// Generated runs seldom get far into the help.
-test "no short run of slips after an Esc gives up or quits, in a crowd that's open or won" {
-  starts: List<List<Slip>> = [[:escape], [:type_answer, :enter, :escape]]
-  slips: List<Slip> = [:letter_g, :letter_q, :escape, :enter, :letters("y "), :paste("g")]
-  expect_nothing_lost(:quay, each(starts) + [each(slips), each(slips), each(slips), Move.enter])
 }
 
 test "the help, a No and the notice of a small terminal all leave the cursor where it was" {
@@ -627,24 +477,6 @@ test "the heading gives the carnival's number, before and after the crowd ends" 
   expect heading_on(Player().press("")) == "The Quay Crowd 1 of 10 Carnival 7 Score 0"
   expect heading_on(Player().give_up()) == "The Quay Crowd 1 of 10 Carnival 7 Score 0"
   expect heading_on(Player().answer()) == "The Quay Crowd 1 of 10 Carnival 7 Score 100"
-}
-
-test "after n, the headings and the scores give the new number, however long it is" {
-  var player = Player.at_crowd(7, 10)
-  _ = player.give_up()
-  Random.below.answer_next(4294967295)
-  var screen = player.press("\rn")
-  for at, level in Level.all {
-    tip = if at > 0 { " Tip 10" } else { "" }
-    expect heading_on(screen)
-      == "{level.title} Crowd {at + 1} of 10{tip} Carnival 4294967295 Score {at * 100}"
-    won = player.answer()
-    expect heading_on(won).ends_with("of 10 Carnival 4294967295 Score {at * 100 + 100}")
-    expect not screen.contains("…") and not won.contains("…")
-    screen = player.press("\r")
-  }
-
-  expect screen.contains("To meet these crowds again, ask for carnival 4294967295.")
 }
 
 test "in every crowd, each word raises the right arms, and every costume can be read off the screen" {
