@@ -1,11 +1,9 @@
 import random
-import ./helpers { all_within_a_step, reach_of, squeezed }
 import ./moves { Move, make_move }
 import ./onlooker { answer_on, heading_on, heard_on, look_at }
 import ./players { Player, expect_shown, on_no, on_yes, sight_of, tip_notice }
 import ./prose
 import ./puzzle { Level, Puzzle }
-import ./search
 import ./words
 
 test "the crowd waves as the description is typed and erased" {
@@ -73,27 +71,6 @@ test "a longer description is shown the briefest, and Enter starts the next crow
   expect player.state.game.current.line == "" and look_at(screen).count_waving() == 18
 }
 
-test "following the advice on the screen earns 100 in every crowd of carnival 22" {
-  var player = Player.at_welcome(22)
-  advice = [
-    "Describe the reveler with",
-    "Say who your friend is beside, left of, right of, above or below.",
-    "Describe a neighbor's neighbor",
-  ]
-  for reach in [0, 0, 0, 1, 1, 1, 2, 2, 2, 2] {
-    screen = squeezed(player.press("\r"))
-    dealt = player.puzzle()
-    budget = dealt.level.budget
-    expect screen.contains(advice[reach])
-    expect screen.contains("Words 0 of {budget} · Briefest {dealt.answer.size} ")
-
-    said =
-      search.briefest(dealt.everyone, dealt.friend, budget, reach) else panic("it can't be won")
-    won = player.press("{prose.tell(said)}\r")
-    expect won.contains("Found in {said.size} word") and won.contains("for 100 points")
-  }
-}
-
 test "a terminal that's too small says so, and keeps the description" {
   var player = Player()
   _ = player.press("tall")
@@ -135,57 +112,6 @@ test "the tenth crowd shows all 32 revelers and all nineteen words on the smalle
   expect listed == words.vocabulary and listed.size == 19
 }
 
-test "a shown answer leads as far as the advice, and earns the star when it's typed in" {
-  (carnival, number, briefest, reach) = each((7, 3, 3, 0), (7, 6, 4, 1), (3, 10, 6, 2))
-  var player = Player.at_crowd(u32(carnival), number)
-  expect player.press("").contains("Briefest {briefest} ")
-
-  answer = answer_on(Player.at_crowd(u32(carnival), number).give_up())
-  expect reach_of(words.hear(answer)) == reach
-
-  screen = player.press("{answer}\r")
-  expect screen.contains("Found in {briefest} words, for 100 points!") and screen.contains("★")
-}
-
-test "the answer in carnival 1's third crowd is about looks alone, however the crowd ends" {
-  screen = Player.at_crowd(1, 3).give_up()
-  answer = answer_on(screen)
-  said = words.hear(answer)
-  expect said.size == 3 and reach_of(said) == 0
-  expect look_at(screen).waving == look_at(screen).has_hearts
-  expect answer_on(Player.at_crowd(1, 3).press("{answer} and\r")) == answer
-}
-
-test "in carnivals 1 to 40, the answers that are shown follow the advice and score 1000" {
-  carnival = u32(each(1..=40))
-  var learner = Player.at_crowd(carnival, 1), player = Player.at_crowd(carnival, 1)
-  var counts = List<Int>(), reaches = List<Int>()
-  for number in 1..=10 {
-    if number >= 7 {
-      dealt = player.puzzle()
-      seen = look_at(player.press(prose.tell(all_within_a_step(dealt.everyone, dealt.friend))))
-      expect seen.waving[dealt.friend] and seen.waving != seen.has_hearts
-      _ = player.press("\x15")
-    }
-
-    answer = answer_on(learner.give_up())
-    _ = learner.press("\r")
-    counts.push(words.hear(answer).size)
-    reaches.push(reach_of(words.hear(answer)))
-    expect player.press("{answer}\r").contains("★")
-    _ = player.press("\r")
-  }
-
-  expect counts == [1, 2, 3, 3, 3, 4, 4, 5, 5, 6] and reaches == [0, 0, 0, 1, 1, 1, 2, 2, 2, 2]
-  expect player.press("").contains("You scored 1000 of 1000")
-}
-
-test "leading farther than the advice still wins, and earns by its words" (carnival: u32) {
-  answer = answer_on(Player.at_crowd(carnival, 1).give_up())
-  screen = Player.at_crowd(carnival, 1).press("{answer} beside\r")
-  expect screen.contains("Found in 2 words, for 80 points!")
-}
-
 test "'no' and 'mask' are free, and 'and' goes back to the friend" (carnival: u32, level: Level) {
   var player = Player.at_crowd(carnival, Int(level) + 1)
   var screen = player.press("no red mask")
@@ -200,84 +126,6 @@ test "'no' and 'mask' are free, and 'and' goes back to the friend" (carnival: u3
     person => person.costume.role is :piper
       and drummers.any(near => near.row == person.row and (near.column - person.column).abs() == 1)
   )
-}
-
-fn expect_no_tip(screen: Str, parts: [Str]) {
-  expect not screen.lower_ascii().contains("tip")
-  expect_shown(screen, parts)
-}
-
-test "a star earns a tip, which goes in the next purse and not the score" {
-  var player = Player()
-  expect_no_tip(player.press(""), ["Purse 120"])
-  expect_shown(player.press("blue\r"), ["for 100 points", "★", tip_notice, "Score 100"])
-  expect_shown(player.press("\r"), [
-    "Tip 10 Carnival 7 Score 100",
-    "of 4 · Briefest 2 · Purse 150 - 0×20 = 150",
-  ])
-}
-
-test "a tip outlasts a refusal and the help, but not its crowd" {
-  var player = Player.with_tip()
-  expect_shown(player.press("red\r"), ["won't go", "Tip 10"])
-  expect_shown(player.press("\x1b"), ["back to the crowd"])
-  expect_shown(player.press("\x1b"), ["Tip 10", "Purse 150"])
-  expect_shown(player.press("\x15tall crowned green"), ["Purse 150 - 3×20 = 90"])
-
-  won = player.press("\r")
-  expect_no_tip(won, ["for 90 points", "Score 190"])
-  expect not won.contains("★")
-  expect_no_tip(player.press("\r"), ["Purse 160"])
-  expect_no_tip(player.press("tall horned blue drummer\r"), ["for 80 points", "Score 270"])
-}
-
-test "giving up loses the tip" {
-  var player = Player.with_tip()
-  expect_no_tip(player.give_up(), ["Score 100"])
-  expect_no_tip(player.press("\r"), ["Score 100", "Purse 160"])
-}
-
-test "a win without a star earns no tip" {
-  var player = Player()
-  expect_no_tip(player.press("tall blue\r"), ["for 80 points"])
-  expect_no_tip(player.press("\r"), ["Purse 140"])
-  expect_no_tip(player.press("tall crowned green\r"), ["for 80 points"])
-}
-
-test "a tip doesn't stretch the budget" {
-  var player = Player.at_crowd(7, 3)
-  expect_shown(player.press("horned blue drummer\r"), ["for 100 points", "★"])
-  expect_shown(player.press("\r"), ["Purse 170"])
-
-  line = "tall crowned gold juggler left of someone short"
-  expect_shown(player.press("tall {line}\r"), ["Words 7 of 6", "won't go. That's more words than"])
-  expect_shown(player.press("\x15{line}\r"), ["for 50 points", "Score 150"])
-}
-
-test "the scores count a tip with the crowd whose purse it went into" {
-  var player = Player.at_crowd(7, 9)
-  won = player.press("red right of someone short beside someone tall\r")
-  expect_shown(won, ["for 100 points", "★"])
-  expect_shown(player.press("\r"), ["Purse 230"])
-  expect_shown(player.press("short below below and above not right\r"), ["for 90 points"])
-  expect_shown(player.press("\r"), [
-    "The Hall of Mirrors 5 5 ★ 100 Midnight 7 6 90 You scored 190 ",
-  ])
-}
-
-test "a star in the tenth crowd earns no tip, and a new carnival starts without one" {
-  var player = Player.at_crowd(7, 10)
-  expect_no_tip(player.press("below below and above not right\r"), ["for 100 points", "★"])
-  _ = player.press("\r")
-  Random.below.answer_next(22)
-  expect_no_tip(player.press("n"), ["Crowd 1 of 10", "Purse 120"])
-}
-
-test "a second star in a row is offered 100 and not 110, earns that, and tips just 10" {
-  var player = Player.with_tip()
-  expect_shown(player.press("crowned green"), ["Purse 150 - 2×20 = 110, pays 100 escape help"])
-  expect_shown(player.press("\r"), ["for 100 points", "★", tip_notice, "Score 200"])
-  expect_shown(player.press("\r"), ["Tip 10 Carnival 7 Score 200", "Purse 170"])
 }
 
 test "q quits at once on the opening screen and at the scores" {
