@@ -54,6 +54,16 @@ test "the answer in carnival 1's third crowd is about looks alone, however the c
   expect answer_on(Player.at_crowd(1, 3).press("{answer} and\r")) == answer
 }
 
+test "the lowest and the highest carnival show the same answers each time" {
+  (carnival, number, answer) = each(
+    (0, 1, "a plumed mask"),
+    (0, 10, "left of someone, and is right of a red mask who is right of a blue mask"),
+    (4294967295, 1, "a piper"),
+    (4294967295, 10, "above a plumed mask, and is below someone who is below a blue mask"),
+  )
+  expect answer_on(Player.at_crowd(u32(carnival), number).give_up()) == answer
+}
+
 test "in carnivals 1 to 40, the answers that are shown follow the advice and score 1000" {
   carnival = u32(each(1..=40))
   var learner = Player.at_crowd(carnival, 1), player = Player.at_crowd(carnival, 1)

@@ -1,3 +1,4 @@
+import ./helpers { squeezed }
 import ./onlooker { heading_on, heard_on, look_at }
 import ./players { Player, expect_shown, sight_of }
 
@@ -66,6 +67,26 @@ test "'no' and 'mask' are free, and 'and' goes back to the friend" (carnival: u3
   )
 }
 
+test "the empty line suggests a description that leads as far as the advice" {
+  (number, suggestion) = each(
+    (1, "tall red mask"),
+    (3, "tall red mask"),
+    (4, "tall red mask beside a drummer"),
+    (6, "tall red mask beside a drummer"),
+    (7, "red beside a drummer above a piper"),
+    (10, "red beside a drummer above a piper"),
+  )
+  rows = Player.at_crowd(7, number).press("").lines()
+  expect rows[19].trim() == "Your friend is: type something like: {suggestion}"
+}
+
+test "Ctrl-U clears the line only up to the cursor" {
+  var player = Player()
+  rows = player.press("tall blue" + "\x1b[D".repeat(4) + "\x15").lines()
+  expect rows[19].trim() == "Your friend is: blue"
+  expect_shown(player.press("\r"), ["for 100 points", "★"])
+}
+
 test "the screen shows what was heard, and what it costs" {
   var player = Player()
   screen = player.press("the TALL quiet one in blue")
@@ -92,6 +113,17 @@ test "an invisible character doesn't hide a word" {
 
 test "a long chain is told more tersely, so that it isn't cut off" {
   expect heard_on(Player().press("right ".repeat(7))) == "right of one ".repeat(7).trim()
+}
+
+test "spare nots are told more tersely too, over two rows" {
+  expect heard_on(Player().press("red not and ".repeat(3)))
+    == `a red mask (a spare "not"), and a red mask (a spare "not"), and a red mask (a spare "not"), and one`
+}
+
+test "far over the budget, what's heard is cut off, and there's no purse" {
+  screen = Player().press("red not and ".repeat(3) + "\x15" + "right ".repeat(20))
+  expect heard_on(screen).ends_with("…")
+  expect squeezed(screen.lines()[23]) == "Words 20 of 4 · Briefest 1 escape help"
 }
 
 fn expect_heard_in_full(line: Str) {

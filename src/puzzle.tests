@@ -85,8 +85,7 @@ test "every crowd's answer follows its advice, in the briefest count" (level: Le
   expect advice_wins(dealt(level, seed))
 }
 
-// Random seeds seldom deal a crowd whose briefest description needs a third neighbor. These do.
-test "a crowd that needs a third neighbor is dealt again" {
+test "the ninth crowd of carnivals 22, 23, 26 and 43 needs no third neighbor" {
   var rng = random.stream(each(22, 23, 26, 43), Int(Level.mirrors))
   expect advice_wins(Puzzle.deal(:mirrors, edit rng))
 }

@@ -1,6 +1,7 @@
 import ./helpers { squeezed }
 import ./onlooker { heading_on }
-import ./players { Player }
+import ./players { Player, expect_shown }
+import ./prose
 
 test "the scores list every crowd, and n starts a new carnival" {
   var player = Player()
@@ -20,6 +21,42 @@ test "the scores list every crowd, and n starts a new carnival" {
   fresh = player.press("n")
   expect fresh.contains("Crowd 1 of 10") and fresh.contains("Score 0")
   expect player.state.game == App.new(22).game
+}
+
+// Wins this many crowds, with `padding` after the last one's answer, and gives up on the rest.
+fn Player.at_scores(wins: Int, padding: Str = "") -> Player {
+  var player = Player()
+  for number in 1..=10 {
+    if number <= wins {
+      extra = if number == wins { padding } else { "" }
+      _ = player.press("{prose.tell(player.puzzle().answer)}{extra}\r")
+    } else {
+      _ = player.give_up()
+    }
+
+    _ = player.press("\r")
+  }
+
+  player
+}
+
+test "the farewell changes at 1000, 800 and 400 points" {
+  (wins, padding, score, parting) = each(
+    (10, "", 1000, "Not a word wasted. The messenger bows to you."),
+    (8, "", 800, "The messenger will ask for you again next year."),
+    (8, " and", 790, "The messenger is a little out of breath."),
+    (4, "", 400, "The messenger is a little out of breath."),
+    (4, " and", 390, "Your friend had a lovely evening without you."),
+  )
+  expect_shown(Player.at_scores(wins, padding).press(""), ["You scored {score} of 1000.", parting])
+}
+
+test "Esc, Enter, g, Tab and Space change nothing at the scores" {
+  var player = Player.at_scores(4)
+  scores = player.press("")
+  for key in ["\x1b", "\r", "g", "\t", " "] {
+    expect player.press(key) == scores and not player.session.has_quit()
+  }
 }
 
 test "after n, the headings and the scores give the new number, however long it is" {

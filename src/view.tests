@@ -1,15 +1,24 @@
 // What holds across the screens: their size, the keys that quit, and the line that waits under
 // them.
 import random
+import ./helpers { squeezed }
 import ./moves { Move, make_move }
-import ./onlooker { answer_on, heading_on, heard_on, look_at }
-import ./players { Player, expect_shown, on_no, on_yes, sight_of, tip_notice }
+import ./onlooker { look_at }
+import ./players { Player, expect_shown, on_yes, sight_of }
 import ./words
 
-test "a terminal that's too small says so, and keeps the description" {
+test "a large terminal has the game in its middle" {
+  rows = Player().resize((120, 40)).lines()
+  expect rows[5].contains("The Quay") and rows[33].contains("Purse 120")
+  expect rows[6].starts_with(" ".repeat(20) + "‾▼")
+}
+
+test "a terminal that's too small shows only a notice, and keeps the description" {
   var player = Player()
   _ = player.press("tall")
-  expect player.resize(each((79, 24), (80, 23))).contains("needs a terminal of 80 by 24")
+  (columns, rows) = each((79, 24), (80, 23))
+  expect squeezed(player.resize((columns, rows)))
+    == "The crowd needs a terminal of 80 by 24, and this one is {columns} by {rows}. Make it larger, or press Ctrl-C to quit."
   player.session.resize((200, 60))
   expect player.press(" blue").contains("Your friend is: tall blue")
 }
