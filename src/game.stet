@@ -20,7 +20,7 @@ pub type Game {
   claim fills_the_steps(@current.puzzle.everyone, @current.puzzle.level)
 
 spec fn follows_a_star(outcomes: [Outcome], at: Int) -> Bool {
-  outcomes.get(at - 1) is some(previous) and previous.is_briefest()
+  outcomes.get(at - 1) is some(:found(word_count, _)) and word_count == Level.all[at - 1].briefest
 }
 
 pub spec fn is_at_start(carnival: Game) -> Bool {
@@ -87,6 +87,8 @@ pub fn Game.outcomes(self) -> List<Outcome> {
     if at < @earlier.size { outcome == @earlier[at] } else { @current.outcome == outcome }
   }
 
+  claim every outcome in result { 0 <= outcome.points() <= 100 }
+
   if @current.outcome is some(outcome) { @earlier + [outcome] } else { @earlier }
 }
 
@@ -106,7 +108,9 @@ pub fn Game.is_over(self) -> Bool {
 
 // Whether this crowd has ended with a star, and there's another for the tip to go to.
 pub fn Game.has_earned_tip(self) -> Bool {
-  @current.outcome is some(outcome) and outcome.is_briefest() and not @is_over()
+  @current.outcome is some(outcome)
+    and outcome.is_briefest(@current.puzzle.level)
+    and not @is_over()
 }
 
 pub fn Game.next_crowd(edit self) {

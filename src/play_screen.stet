@@ -139,9 +139,8 @@ fn tally(played: Round) -> Text {
 
   purse = round.purse(level, played.has_tip)
   left = played.left_in_purse()
-  offer = played.points_on_offer()
-  cap: Text = if offer < left { ", pays {offer}" } else { "" }
-  "{counts} · Purse {purse} - {used}×{round.word_price} = {left}{cap}"
+  sum = "{counts} · Purse {purse} - {used}×{round.word_price} = {left}"
+  if played.points_on_offer() is some(offer) and offer < left { "{sum}, pays {offer}" } else { sum }
 }
 
 fn ended(edit state: App, outcome: Outcome) {
@@ -157,7 +156,7 @@ fn ended(edit state: App, outcome: Outcome) {
         ui.label("The messenger goes home, and you earn no points.", style: palette.accent)
     }
 
-    if outcome.is_briefest() {
+    if outcome.is_briefest(played.puzzle.level) {
       ui.text("★ It can't be said any more briefly.")
     } else {
       ui.text("In {answer.size.with_noun("word", "words")}, your friend is: {prose.tell(answer)}.")

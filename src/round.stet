@@ -23,7 +23,10 @@ pub fn Outcome.points(self) -> Int {
   }
 }
 
-pub fn Outcome.is_briefest(self) -> Bool { @points() == best_points }
+// Whether this earns the star in a crowd at this level.
+pub fn Outcome.is_briefest(self, level: Level) -> Bool {
+  self is :found(word_count, _) and word_count == level.briefest
+}
 
 // What a win earns. The numbers are README.md's, and not the constants above, so that a slip in
 // those is caught.
@@ -76,9 +79,12 @@ pub type Round {
 // The star says "It can't be said any more briefly", and is given exactly when that's so.
 pub proof fn star_is_earned(played: Round, ended: Outcome) {
   require played.outcome == ended
-  claim ended.is_briefest()
+  claim ended.is_briefest(played.puzzle.level)
     == (ended is :found(..)
       and meaning.takes_words(played.puzzle.everyone, played.puzzle.friend, played.said.size))
+
+  // Only a star earns 100. That needs a tip to be less than a word's price.
+  claim ended.is_briefest(played.puzzle.level) == (ended.points() == 100)
 }
 
 // Whether the typed line has few enough known words, and they fit the friend and nobody else.
@@ -119,17 +125,17 @@ pub proof fn advice_earns_100(before: Round, after: Round) {
   require is_sent(before, after)
 
   claim meaning.reach(dealt.answer) <= dealt.level.reach
-  claim after.outcome is some(ended) and ended.points() == 100 and ended.is_briefest()
+  claim after.outcome is some(ended) and ended.points() == 100 and ended.is_briefest(dealt.level)
 }
 
 // A win earns just what was on offer for that description.
 pub proof fn offer_is_paid(before: Round, after: Round) {
   require before.outcome is none, is_winning(before), is_sent(before, after)
 
-  claim after.outcome is some(ended) and ended.points() == before.points_on_offer()
+  claim after.outcome is some(ended) and before.points_on_offer() == ended.points()
 }
 
-pub fn Round.new(take dealt: Puzzle, has_tip: Bool = false) -> Round {
+pub fn Round.new(take dealt: Puzzle, has_tip: Bool) -> Round {
   claim is_fresh(result) and result.said.is_empty() and result.puzzle == old dealt
   claim result.has_tip == has_tip
 
@@ -171,17 +177,23 @@ pub fn Round.objection(self) -> Objection? {
 pub fn Round.left_in_purse(self) -> Int { purse(@puzzle.level, @has_tip) - word_price * @said.size }
 
 // What this description earns if it finds the friend, which even a tip can't take over
-// `best_points`. One that's too brief to find them just shows what's left to spend.
-pub fn Round.points_on_offer(self) -> Int {
-  left = @left_in_purse()
-  if @said.size < @puzzle.level.briefest { left } else { min(left, best_points) }
+// `best_points`. Nothing is offered for one that has too few words to find them, or too many.
+pub fn Round.points_on_offer(self) -> Int? {
+  spec level = @puzzle.level
+  claim (result is not none) == (level.briefest <= @said.size <= level.budget)
+  claim if result is some(points) { points == fair_points(level, @has_tip, @said.size) }
+
+  if @said.size < @puzzle.level.briefest or @said.size > @puzzle.level.budget { return none }
+  min(@left_in_purse(), best_points)
 }
 
 // Ends the round if the messenger takes the description. Otherwise nothing changes.
 pub fn Round.send(edit self) {
   claim is_sent(old self, self)
 
-  if @outcome is none and @objection() is none { @outcome = :found(@said.size, @points_on_offer()) }
+  if @outcome is none and @objection() is none and @points_on_offer() is some(points) {
+    @outcome = :found(@said.size, points)
+  }
 }
 
 // Ends the round for no points, and shows the answer at work.

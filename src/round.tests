@@ -18,7 +18,13 @@ test "the briefest description earns 100, and each word more costs 20" {
 test "a tip adds 10 to a win, but never takes it over 100 or earns it a star" {
   (line, points) = each(("tall red", 100), ("tall red juggler", 90), ("tall red beside gold", 70))
   ended = round_after(line, has_tip: true).outcome else panic("it wins")
-  expect ended.points() == points and ended.is_briefest() == (line == "tall red")
+  expect ended.points() == points and ended.is_briefest(:market) == (line == "tall red")
+}
+
+test "points are on offer only for a count of words that could win" {
+  offers =
+    List.filled_by(6, count => round_after("red ".repeat(count), has_tip: true).points_on_offer())
+  expect offers == [none, none, 100, 90, 70, none]
 }
 
 test "unknown words cost neither points nor budget" {

@@ -40,7 +40,7 @@ fn crowd_row(level: Level, outcome: Outcome) {
     :gave_up => "gave up"
   }
 
-  star = if outcome.is_briefest() { "★ " } else { "" }
+  star = if outcome.is_briefest(level) { "★ " } else { "" }
   score_row(level.title, used, "{level.briefest}", "{star}{outcome.points()}", palette.plain)
 }
 
