@@ -85,7 +85,7 @@ fn page(is_offbeat: Bool, keys: fn()) {
 }
 
 fn draw_troupe(edit frame: Frame, is_offbeat: Bool) {
-  left = stage.centered(troupe.size * stage.spacing, frame.columns)
+  left = stage.centered_start(troupe.size * stage.spacing, frame.columns)
   for at, looks in troupe {
     is_friend = looks == friend
     person = Reveler { row: 1, column: at, costume: looks }

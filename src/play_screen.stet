@@ -51,27 +51,31 @@ fn heading(carnival: Game) {
   })
 }
 
-// A text input forgets its cursor and its undo in any frame that leaves it out. So call this in
-// place of `show`, whenever something else is on the screen. It draws nothing.
-pub fn keep_line(edit state: App) {
-  if state.game.current.outcome is none {
-    ui.column(height: :fixed(0), () => show_line(edit state))
-  }
+// Draws the line with no height. A text input forgets its cursor and its undo in any frame that
+// leaves it out, and this keeps them while something else is on the screen.
+pub fn show_hidden_line(played: Round) {
+  if played.outcome is not none { return }
+
+  var line = copy played.line
+  ui.column(height: :fixed(0), () => { _ = line_input(edit line, played.puzzle.level) })
 }
 
-fn show_line(edit state: App) {
+// Returns true when Enter is pressed.
+fn line_input(edit line: Text, level: Level) -> Bool {
+  var is_sent = false
   ui.row(() => {
     ui.label("Your friend is: ", style: palette.accent)
-    var line = copy state.game.current.line
-    is_sent =
-      ui.text_input("description", edit line, placeholder: example(state.game.current.puzzle.level))
-    state.describe(line)
-    if is_sent { state.send() }
+    is_sent = ui.text_input("description", edit line, placeholder: example(level))
   })
+
+  is_sent
 }
 
 fn describing(edit state: App) {
-  show_line(edit state)
+  var line = copy state.game.current.line
+  is_sent = line_input(edit line, state.game.current.puzzle.level)
+  state.describe(line)
+  if is_sent { state.send() }
 
   played = state.game.current
   ui.column(height: :fixed(hearing_rows), () => {

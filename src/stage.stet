@@ -28,15 +28,15 @@ table backdrop(is_friend: Bool, is_waving: Bool, is_even_row: Bool) -> Color {
 
 // Returns where to start something so that it's in the middle of `room`. Just after a resize, the
 // view runs once with its old margins, so there may be too little room. That pass isn't shown.
-pub fn centered(size: Size, room: Size) -> Size { max(room - size, 0) / 2 }
+pub fn centered_start(size: Size, room: Size) -> Size { max(room - size, 0) / 2 }
 
 // `is_offbeat` changes as time passes, which makes the arms move.
 pub fn draw_crowd(edit frame: Frame, played: Round, is_offbeat: Bool) {
   level = played.puzzle.level
   has_room_for_gaps = frame.rows >= level.rows * (figure.height + 1) - 1
   gap = if has_room_for_gaps { 1 } else { 0 }
-  left = centered(level.columns * spacing - 1, frame.columns)
-  top = centered(level.rows * (figure.height + gap) - gap, frame.rows)
+  left = centered_start(level.columns * spacing - 1, frame.columns)
+  top = centered_start(level.rows * (figure.height + gap) - gap, frame.rows)
   for at, person in played.puzzle.everyone {
     frame.put_frame(
       left + person.column * spacing,
@@ -65,7 +65,7 @@ const signed_rows: List<List<(Text, Word)>> = [
 // Lists every word with its picture. Those in the description stand out.
 pub fn draw_vocabulary(edit frame: Frame, said: [Word]) {
   height = traits.size + signed_rows.size
-  top = centered(height, frame.rows)
+  top = centered_start(height, frame.rows)
   for row in top..top + height { frame.put(0, row, "│", palette.muted) }
 
   for at, worn in traits {

@@ -18,44 +18,51 @@ const max_height = 29
 pub fn show(edit state: App) {
   ui.with_size((columns, rows) => {
     if columns < width or rows < min_height {
-      play_screen.keep_line(edit state)
-      return cover(
-        () => ui.text(
-          "The crowd needs a terminal of {width} by {min_height}, and this one is {columns} by {rows}. Make it larger, or press Ctrl-C to quit."
-        )
-      )
+      return cover_crowd(edit state, (edit _covered) => show_too_small(columns, rows))
     }
 
     if ui.every("wave", wave_beat) { state.is_offbeat = not state.is_offbeat }
 
-    if state.screen is :playing {
-      centered(columns, rows, () => show_screen(edit state))
-    } else {
-      play_screen.keep_line(edit state)
-      cover(() => centered(columns, rows, () => show_screen(edit state)))
+    size = (columns, rows)
+    match state.screen {
+      :playing => show_in_middle(size, () => play_screen.show(edit state))
+      :welcome => show_page(edit state, size, help_screen.welcome)
+      :menu => show_page(edit state, size, help_screen.menu)
+      :question(question, chosen) => show_page(
+        edit state,
+        size,
+        (edit asked) => question_screen.show(edit asked, question, chosen),
+      )
+      :scores => show_page(edit state, size, score_screen.show)
     }
   })
 }
 
-fn centered(columns: Size, rows: Size, screen: fn()) {
+fn show_too_small(columns: Size, rows: Size) {
+  ui.text(
+    "The crowd needs a terminal of {width} by {min_height}, and this one is {columns} by {rows}. Make it larger, or press Ctrl-C to quit."
+  )
+}
+
+// Shows a screen in the crowd's place.
+fn show_page(edit state: App, size: (Size, Size), page: fn(edit App)) {
+  cover_crowd(edit state, (edit covered) => show_in_middle(size, () => page(edit covered)))
+}
+
+// Whatever isn't the crowd is shown through this, so that the player's line stays as they left it.
+// The dialog keeps keys from reaching the hidden line, and the overlay hides the dialog's own box.
+fn cover_crowd(edit state: App, cover: fn(edit App)) {
+  play_screen.show_hidden_line(state.game.current)
+  ui.dialog("cover", "", () => {
+    ui.overlay(:top_left, width: :fill, height: :fill, () => cover(edit state))
+  })
+}
+
+fn show_in_middle(size: (Size, Size), screen: fn()) {
+  (columns, rows) = size
   height = min(rows, max_height)
   margin = ((columns - width) / 2, (rows - height) / 2)
   ui.column(height: :fill, padding: margin, style: palette.plain, () => {
     ui.column(width: :fixed(width), height: :fixed(height), screen)
   })
-}
-
-// The dialog keeps keys from reaching the hidden line, and the overlay hides the dialog's own box.
-fn cover(screen: fn()) {
-  ui.dialog("cover", "", () => ui.overlay(:top_left, width: :fill, height: :fill, screen))
-}
-
-fn show_screen(edit state: App) {
-  match state.screen {
-    :welcome => help_screen.welcome(edit state)
-    :playing => play_screen.show(edit state)
-    :menu => help_screen.menu(edit state)
-    :question(question, chosen) => question_screen.show(edit state, question, chosen)
-    :scores => score_screen.show(edit state)
-  }
 }
