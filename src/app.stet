@@ -3,7 +3,7 @@
 import ./game { Game, is_at_start, is_next_crowd, is_same_crowd, total }
 import ./round { fair_points, is_described, is_given_up, is_sent, is_winning }
 
-pub type Screen = welcome | playing | menu | question(Question, Choice) | scores
+pub type Screen = welcome | playing | help | question(Question, Choice) | scores
 
 pub table Question | wording: Str {
   give_up          | "Give up this crowd?"
@@ -42,10 +42,10 @@ pub fn App.show_crowd(edit self) {
   @screen = :playing
 }
 
-pub fn App.show_menu(edit self) {
-  claim @game == old @game and @screen is :menu
+pub fn App.show_help(edit self) {
+  claim @game == old @game and @screen is :help
 
-  @screen = :menu
+  @screen = :help
 }
 
 pub fn App.ask(edit self, question: Question) {

@@ -1,4 +1,4 @@
-// How to play. It's shown at the start, and as a menu when Esc is pressed.
+// How to play. It's shown as a welcome at the start, and as the help when Esc is pressed.
 import extra/term_ui as ui
 import extra/tui { Frame }
 import ./app { App }
@@ -30,14 +30,14 @@ const examples: List<(Text, Text)> = [
   ("not right of anyone", "your friend is the first in their row"),
 ]
 
-pub fn welcome(edit state: App) {
+pub fn show_welcome(edit state: App) {
   page(state.is_offbeat, () => {
     if ui.is_pressed(:enter, help: "start") { state.show_crowd() }
     if ui.is_pressed(:char('q'), help: "quit") { ui.quit() }
   })
 }
 
-pub fn menu(edit state: App) {
+pub fn show(edit state: App) {
   page(state.is_offbeat, () => {
     if ui.is_pressed(:escape, help: "back to the crowd") or ui.is_pressed(:enter) {
       state.show_crowd()

@@ -11,8 +11,8 @@ test "the welcome and the help explain not, the sides and the tip, and name all 
   var player = Player.at_welcome()
   welcome = player.press("")
   _ = player.press("\r")
-  menu = player.press("\x1b")
-  for screen in [welcome, menu] {
+  help = player.press("\x1b")
+  for screen in [welcome, help] {
     for example in ["left of a drummer", "not a red drummer", "not right of anyone"] {
       expect screen.contains(example)
     }
@@ -25,6 +25,6 @@ test "the welcome and the help explain not, the sides and the tip, and name all 
 
   expect ["enter start", "q quit"].all(key => welcome.contains(key))
   expect ["escape back to the crowd", "g give up this crowd", "q quit"].all(
-    key => menu.contains(key)
+    key => help.contains(key)
   )
 }

@@ -10,7 +10,7 @@ with Env = FakeEnv.new(),
   Stdout, Console = FakeStdout.new(),
   Terminal = FakeTerminal.new()
 
-test "q and Yes quit from the menu, and the terminal is put back" {
+test "q and Yes quit from the help, and the terminal is put back" {
   run_as_written()  // If a key were lost, the program would rightly keep running.
   Stdin.after(1s, "\r")
   Stdin.after(2s, "\x1b")

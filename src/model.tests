@@ -19,12 +19,12 @@ type Model {
 }
 
 type Ending = won | gave_up
-type Page = crowd | menu | giving_up(is_yes: Bool) | scores
+type Page = crowd | help | giving_up(is_yes: Bool) | scores
 
 fn Model.press(edit self, key: Char, dealt: Puzzle) {
   match @page {
     :scores => if key == 'n' { self = Model {} }
-    :menu => if key == 'g' and @ending is none {
+    :help => if key == 'g' and @ending is none {
       @page = :giving_up(false)
     } else if key is '\r' | '\x1b' {
       @page = :crowd
@@ -35,7 +35,7 @@ fn Model.press(edit self, key: Char, dealt: Puzzle) {
       if key == '\r' and is_yes { @ending = :gave_up }
       @page = :crowd
     }
-    :crowd if key == '\x1b' => @page = :menu
+    :crowd if key == '\x1b' => @page = :help
     :crowd if @ending is none => @edit_line(key, dealt)
     :crowd if key != '\r' => {}
     :crowd if @number == 10 => @page = :scores
@@ -68,7 +68,7 @@ fn Model.edit_line(edit self, key: Char, dealt: Puzzle) {
 fn Model.check(self, screen: Str, carnival: u32, dealt: Puzzle) {
   match @page {
     :scores => expect screen.contains("You scored {@score} of 1000.")
-    :menu => expect screen.contains("back to the crowd")
+    :help => expect screen.contains("back to the crowd")
     :giving_up(is_yes) =>
       expect_shown(screen, ["Give up this crowd?", if is_yes { on_yes } else { on_no }])
     :crowd => {

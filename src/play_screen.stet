@@ -32,7 +32,7 @@ pub fn show(edit state: App) {
     }
   })
 
-  if ui.is_pressed(:escape, help: "help") { state.show_menu() }
+  if ui.is_pressed(:escape, help: "help") { state.show_help() }
 }
 
 fn heading(carnival: Game) {

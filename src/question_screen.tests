@@ -34,7 +34,7 @@ test "a question names its keys, and other keys and pastes do nothing there" {
   expect player.state.game.current.line == "tall"
 }
 
-test "q and g are only letters in a description, and q quits from the menu" {
+test "q and g are only letters in a description, and q quits from the help" {
   var player = Player()
   expect player.press("qg").contains("Your friend is: qg") and not player.session.has_quit()
   _ = player.press("\x1b")

@@ -26,8 +26,8 @@ pub fn show(edit state: App) {
     size = (columns, rows)
     match state.screen {
       :playing => show_in_middle(size, () => play_screen.show(edit state))
-      :welcome => show_page(edit state, size, help_screen.welcome)
-      :menu => show_page(edit state, size, help_screen.menu)
+      :welcome => show_page(edit state, size, help_screen.show_welcome)
+      :help => show_page(edit state, size, help_screen.show)
       :question(question, chosen) => show_page(
         edit state,
         size,
