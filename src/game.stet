@@ -1,6 +1,7 @@
 // A carnival: each level's crowd in turn, and the score.
 import random
-import ./puzzle { Level, Puzzle, fills_the_steps }
+import ./dealer { fills_the_steps }
+import ./levels { Level }
 import ./round { Outcome, Round, is_described, is_fair, is_fresh, is_given_up, is_sent }
 
 pub const perfect_score = Level.all.size * round.best_points
@@ -59,7 +60,7 @@ pub fn Game.new(seed: u32) -> Game {
 
 fn start_round(seed: u32, level: Level, has_tip: Bool) -> Round {
   var rng = random.stream(seed, Int(level))
-  Round.new(Puzzle.deal(level, edit rng), has_tip)
+  Round.new(dealer.deal(level, edit rng), has_tip)
 }
 
 pub fn Game.describe(edit self, line: Str) {

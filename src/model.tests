@@ -1,9 +1,10 @@
 // Plays the screens beside a plain model of the carnival, and compares them after every move.
 import random
+import ./levels { Level }
 import ./moves { Move }
 import ./onlooker { heading_on, look_at }
 import ./players { Player, expect_shown, on_no, on_yes, sight_of, tip_notice }
-import ./puzzle { Level, Puzzle }
+import ./puzzle { Puzzle }
 import ./words
 
 // The rules of a whole carnival, kept apart from App, Game and Round. It follows the keys, and says

@@ -3,9 +3,9 @@ import extra/term_ui as ui
 import extra/tui { Run }
 import ./app { App }
 import ./game { Game }
+import ./levels { Level }
 import ./palette
 import ./prose
-import ./puzzle { Level }
 import ./round { Objection, Outcome, Round }
 import ./stage
 import ./words { Word }

@@ -1,7 +1,7 @@
 import random
 import ./crowd
+import ./dealer
 import ./helpers { crowd_of, reach_of }
-import ./puzzle { Puzzle }
 
 fn retold(line: Str) -> Text { tell(words.hear(line)) }
 
@@ -64,7 +64,7 @@ test "every description of up to four words is typed back in as the same one" {
 
 test "what's told can be typed back in, for the same cost, reach and wavers" (said: List<Word>) {
   var rng = random.new(1)
-  everyone = Puzzle.deal(:opera, edit rng).everyone
+  everyone = dealer.deal(:opera, edit rng).everyone
   again = words.hear(tell(said))
   expect again.size == said.size and reach_of(again) == reach_of(said)
   expect crowd.wavers(everyone, again) == crowd.wavers(everyone, said)

@@ -1,6 +1,6 @@
+import ./levels { Level }
 import ./moves { Move, make_move }
 import ./players { Player, expect_shown, on_no, on_yes }
-import ./puzzle { Level }
 
 test "a question starts on No each time, and only Tab and then Enter answers Yes" {
   var player = Player()

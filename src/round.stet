@@ -1,7 +1,8 @@
 // One crowd being played: what's been typed, who's waving, and how it ended.
 import ./crowd
+import ./levels { Level }
 import ./meaning { fits, singles_out, words_in }
-import ./puzzle { Level, Puzzle }
+import ./puzzle { Puzzle }
 import ./words { Word }
 
 pub const word_price = 20

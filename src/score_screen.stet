@@ -3,8 +3,8 @@ import extra/term_ui as ui
 import extra/tui { Style }
 import ./app { App }
 import ./game { perfect_score }
+import ./levels { Level }
 import ./palette
-import ./puzzle { Level }
 import ./round { Outcome }
 import ./stage
 

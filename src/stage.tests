@@ -1,6 +1,7 @@
 import random
+import ./dealer
 import ./helpers { squeezed }
-import ./puzzle { Level, Puzzle }
+import ./levels { Level }
 
 // Returns the rows of a screen, as lists of cells.
 fn cells(frame: Frame) -> List<List<Char>> {
@@ -28,7 +29,7 @@ fn figures_on(frame: Frame) -> List<List<List<Char>>> {
 
 test "the screen shows everyone whole and in place, and just those who fit with their arms raised" {
   var rng = random.new(7)
-  var played = Round.new(Puzzle.deal(each(Level.all), edit rng), has_tip: false)
+  var played = Round.new(dealer.deal(each(Level.all), edit rng), has_tip: false)
   played.describe(each("", "tall", "beside red", "red gold"))
   var frame = Frame.new((crowd_width, each(crowd_height, crowd_height + 4)))
   draw_crowd(edit frame, played, each(false, true))
