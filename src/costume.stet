@@ -7,6 +7,8 @@ pub type Role = drummer | juggler | piper
 
 pub data Costume { height: Height, hat: Hat, mask: Mask, role: Role }
 
+pub const costume_count = Height.all.size * Hat.all.size * Mask.all.size * Role.all.size
+
 // One thing that can be said about a costume.
 pub type Trait = height(Height) | hat(Hat) | mask(Mask) | role(Role)
 

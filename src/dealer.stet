@@ -3,7 +3,7 @@
 import random { Rng }
 import ./costume { Costume, Hat, Height, Mask, Role }
 import ./crowd { Reveler }
-import ./levels { Level }
+import ./levels { Level, WardrobeSize }
 import ./puzzle { Puzzle }
 
 // The friend stays in one place for this many tries, which evens out where they end up. Any more
@@ -23,7 +23,7 @@ pub fn deal(level: Level, edit rng: Rng) -> Puzzle {
     friend = rng.below(level.rows * level.columns)
     for _ in 0..tries_in_one_place {
       var everyone = random_crowd(level, edit rng)
-      if level is :midnight { echo_surroundings(edit everyone, level, friend, edit rng) }
+      if level.has_echo { echo_surroundings(edit everyone, level, friend, edit rng) }
       if Puzzle.of(level, everyone, friend) is some(dealt) { return dealt }
     }
   }
@@ -56,8 +56,7 @@ fn random_crowd(level: Level, edit rng: Rng) -> List<Reveler> {
   everyone
 }
 
-// Makes the costumes around some other place the same as those around the friend. Chance alone so
-// seldom makes a friend take six words that the player would have to wait for it.
+// Makes the costumes around some other place the same as those around the friend.
 fn echo_surroundings(edit everyone: List<Reveler>, level: Level, friend: Size, edit rng: Rng) {
   proved require fills_the_steps(everyone, level) and friend < everyone.size
   claim fills_the_steps(everyone, level)
@@ -92,8 +91,8 @@ fn edges(person: Reveler, level: Level) -> [Bool; 4] {
 }
 
 // Each costume differs from an earlier one in just one trait, so a small wardrobe is a confusing
-// one.
-fn wardrobe(count: Size, edit rng: Rng) -> List<Costume> {
+// one. No two are the same, so this would never end if it could be asked for more than there are.
+fn wardrobe(count: WardrobeSize, edit rng: Rng) -> List<Costume> {
   var costumes: List<Costume> = [
     Costume {
       height: pick(Height.all, edit rng),

@@ -24,6 +24,12 @@ test "in the last four crowds, saying all about the friend and their neighbors i
   expect waving[made.friend] and waving.count(is_waving => is_waving) > 1
 }
 
+test "the largest wardrobe has each of the 72 costumes once" (seed: u32) {
+  var rng = random.new(seed)
+  costumes = wardrobe(costume.costume_count, edit rng)
+  expect costumes.size == 72 and Set.of(costumes).size == 72
+}
+
 test "echoing the friend's surroundings gives them a double, anywhere but in a corner" (seed: u32) {
   var rng = random.new(seed)
   for friend in 0..32 {

@@ -1,19 +1,24 @@
 // The ten crowds of a carnival, and how they differ.
+import ./costume { costume_count }
 
-// `costumes` is how many the crowd has to choose from. `reach` is how many neighbors away a
-// description has to lead, and `briefest` is the fewest words that will do.
-pub table Level | title: Str | rows: Size | columns: Size | costumes: Size | reach: Size
-    | briefest: Size | budget: Size {
-  quay     | "The Quay"            | 2 | 5 | 72 | 0 | 1 | 4
-  market   | "The Fish Market"     | 3 | 6 | 72 | 0 | 2 | 4
-  bridge   | "The Lantern Bridge"  | 4 | 8 | 72 | 0 | 3 | 5
-  arcade   | "The Arcade"          | 3 | 6 | 8  | 1 | 3 | 6
-  fountain | "The Fountain"        | 4 | 7 | 8  | 1 | 3 | 6
-  opera    | "The Opera Steps"     | 4 | 8 | 6  | 1 | 4 | 7
-  cloister | "The Cloister"        | 3 | 7 | 4  | 2 | 4 | 7
-  palace   | "The Palace Stairs"   | 4 | 8 | 4  | 2 | 5 | 8
-  mirrors  | "The Hall of Mirrors" | 4 | 8 | 3  | 2 | 5 | 8
-  midnight | "Midnight"            | 4 | 8 | 3  | 2 | 6 | 9
+// How many different costumes a crowd has to choose from. The fewer, the more alike it is.
+pub type WardrobeSize = Int where 1 <= it <= costume_count
+
+// `reach` is how many neighbors away a description has to lead, and `briefest` is the fewest words
+// that will do. `has_echo` has the dealer repeat the friend's surroundings somewhere else. Chance
+// alone so seldom makes a friend take six words that the player would have to wait for it.
+pub table Level | title: Str | rows: Size | columns: Size | costumes: WardrobeSize | reach: Size
+    | briefest: Size | budget: Size | has_echo: Bool {
+  quay     | "The Quay"            | 2 | 5 | costume_count | 0 | 1 | 4 | false
+  market   | "The Fish Market"     | 3 | 6 | costume_count | 0 | 2 | 4 | false
+  bridge   | "The Lantern Bridge"  | 4 | 8 | costume_count | 0 | 3 | 5 | false
+  arcade   | "The Arcade"          | 3 | 6 | 8             | 1 | 3 | 6 | false
+  fountain | "The Fountain"        | 4 | 7 | 8             | 1 | 3 | 6 | false
+  opera    | "The Opera Steps"     | 4 | 8 | 6             | 1 | 4 | 7 | false
+  cloister | "The Cloister"        | 3 | 7 | 4             | 2 | 4 | 7 | false
+  palace   | "The Palace Stairs"   | 4 | 8 | 4             | 2 | 5 | 8 | false
+  mirrors  | "The Hall of Mirrors" | 4 | 8 | 3             | 2 | 5 | 8 | false
+  midnight | "Midnight"            | 4 | 8 | 3             | 2 | 6 | 9 | true
 }
 
 // Looks are enough in three crowds, then three need neighbors, and four need their neighbors too.

@@ -37,7 +37,11 @@ pub fn Puzzle.of(level: Level, take everyone: List<Reveler>, friend: Size) -> Pu
     result is not none
   }
 
+  // Without a double this close, the friend might be found without leading as far as the advice.
   if level.reach > 0 and not has_double(everyone, friend, level.reach - 1) { return none }
+
+  // With a double one ring farther, no description that follows the advice can win. The search
+  // below would refuse that crowd too, so this test is only here to deal faster.
   if has_double(everyone, friend, level.reach) { return none }
 
   // The answer follows the level's advice.
