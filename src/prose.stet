@@ -4,45 +4,55 @@
 import ./costume { Trait }
 import ./words { Link, Word }
 
-// Returns what follows "Your friend is".
-pub fn tell(said: [Word]) -> Text {
-  said.split_where(word => word is :also).map(clause => tell_clause(clause)).join(", and is ")
+// The phrases that can be shortened. `spare_note` explains a "not" that has nothing to deny.
+table Wording | and_is: Str | who_is: Str | someone: Str | spare_note: Str {
+  full        | ", and is " | " who is "  | "someone"    | " denies nothing"
+  terse       | ", and "    | " "         | "one"        | ""
 }
+
+// Returns what follows "Your friend is".
+pub fn tell(said: [Word]) -> Text { tell_in(:full, said) }
 
 // The same with fewer unknown words, for when there's little room.
-pub fn tell_tersely(said: [Word]) -> Text {
-  tell(said)
-    .replace(" who is", "")
-    .replace(", and is", ", and")
-    .replace("someone", "one")
-    .replace(" denies nothing", "")
+pub fn tell_tersely(said: [Word]) -> Text { tell_in(:terse, said) }
+
+fn tell_in(wording: Wording, said: [Word]) -> Text {
+  clauses = said.split_where(word => word is :also)
+  clauses.map(clause => tell_clause(wording, clause)).join(wording.and_is)
 }
 
-// What has been said of one person. A denial is a look with its nots, such as "not a drummer".
-type Person { pronoun: Text = "someone", traits: List<Trait> = [], denials: List<Text> = [] }
+// What has been said of one person. `is_anyone` is for a neighbor whose link has a single "not", as
+// in "not above anyone". A denial is a look with its nots, such as "not a drummer".
+type Person { is_anyone: Bool = false, traits: List<Trait> = [], denials: List<Text> = [] }
 
-fn tell_clause(clause: [Word]) -> Text {
-  var told = "", nots = "", person = Person {}, is_neighbor = false
+fn tell_clause(wording: Wording, clause: [Word]) -> Text {
+  var told = "", nots = 0, person = Person {}, is_neighbor = false
   for word in clause {
     match word {
-      :deny => nots.add("not ")
-      :trait(worn) if nots.is_empty() => person.traits.push(worn)
+      :deny => nots += 1
+      :trait(worn) if nots == 0 => person.traits.push(worn)
       :trait(worn) => {
-        person.denials.push("{nots}{if worn is :role(_) { "a " } else { "" }}{worn.spelling()}")
-        nots.clear()
+        article = if worn is :role(_) { "a " } else { "" }
+        person.denials.push("{"not ".repeat(nots)}{article}{worn.spelling()}")
+        nots = 0
       }
       :link(link) => {
-        told.add("{person.before_link(is_neighbor)}{nots}{preposition(link)} ")
-        person = Person { pronoun: if nots == "not " { "anyone" } else { "someone" } }
-        nots.clear()
+        told.add(
+          "{person.before_link(wording, is_neighbor)}{"not ".repeat(nots)}{preposition(link)} "
+        )
+        person = Person { is_anyone: nots == 1 }
+        nots = 0
         is_neighbor = true
       }
       :also => panic("a clause ends before an and")
     }
   }
 
-  told.add(person.at_end())
-  if not nots.is_empty() { told.add(" (a spare \"{nots.trim()}\" denies nothing)") }
+  told.add(person.at_end(wording))
+  if nots > 0 {
+    told.add(" (a spare \"{"not ".repeat(nots).trim()}\"{wording.spare_note})")
+  }
+
   told
 }
 
@@ -55,14 +65,18 @@ table preposition(link: Link) -> Str {
 }
 
 // Denials go in brackets here, or they'd seem to deny the link too.
-fn Person.before_link(self, is_neighbor: Bool) -> Text {
-  if not @denials.is_empty() { return "{@noun()} ({@denials.join(", ")}) who is " }
-  if is_neighbor { return "{@noun()} who is " }
-  if @traits.is_empty() { "" } else { "{@noun()} " }
+fn Person.before_link(self, wording: Wording, is_neighbor: Bool) -> Text {
+  if not @denials.is_empty() {
+    return "{@noun(wording)} ({@denials.join(", ")}){wording.who_is}"
+  }
+
+  if is_neighbor { return "{@noun(wording)}{wording.who_is}" }
+  if @traits.is_empty() { "" } else { "{@noun(wording)} " }
 }
 
-fn Person.at_end(self) -> Text {
-  if @denials.is_empty() { @noun() } else { "{@noun()} who is {@denials.join(", ")}" }
+fn Person.at_end(self, wording: Wording) -> Text {
+  if @denials.is_empty() { return @noun(wording) }
+  "{@noun(wording)}{wording.who_is}{@denials.join(", ")}"
 }
 
 table english_order(worn: Trait) -> Int {
@@ -72,8 +86,10 @@ table english_order(worn: Trait) -> Int {
   :role(_)   => 3
 }
 
-fn Person.noun(self) -> Text {
-  if @traits.is_empty() { return @pronoun }
+fn Person.noun(self, wording: Wording) -> Text {
+  if @traits.is_empty() {
+    return if @is_anyone { "anyone" } else { wording.someone }
+  }
 
   spelled =
     @traits.sorted_by(worn => english_order(worn)).map(worn => Text(worn.spelling())).join(" ")

@@ -48,6 +48,20 @@ test "a not that changes nothing is still told, since it's paid for" {
   expect retold("red not and piper") == `a red mask (a spare "not" denies nothing), and is a piper`
 }
 
+test "the terse wording shortens each phrase that it can, and keeps every known word" {
+  (line, told) = each(
+    ("beside gold above piper", "beside a gold mask above a piper"),
+    ("not red beside not drummer", "one (not red) beside one not a drummer"),
+    ("not left and not not left", "not left of anyone, and not not left of one"),
+    ("red not not", `a red mask (a spare "not not")`),
+  )
+  expect tell_tersely(words.hear(line)) == told
+}
+
+test "the terse wording is heard just as the full one is" (said: List<Word>) {
+  expect words.hear(tell_tersely(said)) == words.hear(tell(said))
+}
+
 test "every description of up to four words is typed back in as the same one" {
   everyone = crowd_of(["red, red piper, piper, red", "piper, , red piper, "])
   kinds = words.hear("red piper left beside and not")
