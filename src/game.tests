@@ -1,3 +1,4 @@
+import ./helpers { spell_out }
 import ./prose
 
 fn Game.answer(edit self, extra: Str) {
@@ -46,7 +47,7 @@ test "carnival 7 has the same crowds each time" {
   for level in Level.all {
     if level != :quay { game.next_crowd() }
     dealt = game.current.puzzle
-    seen.push("{dealt.friend}: {dealt.answer.map(word => Text(word.spelling())).join(" ")}")
+    seen.push("{dealt.friend}: {spell_out(dealt.answer)}")
     game.give_up()
   }
 

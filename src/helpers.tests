@@ -25,6 +25,8 @@ pub fn costume_of(looks: Str) -> Costume {
   dressed
 }
 
+pub fn spell_out(said: [Word]) -> Text { said.map(word => Text(word.spelling())).join(" ") }
+
 // Puts all the words of a screen on one line, with one space between them.
 pub fn squeezed(screen: Str) -> Text { screen.words().list().join(" ") }
 

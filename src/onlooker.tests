@@ -8,7 +8,7 @@ pub data Sight { everyone: List<Reveler>, has_hearts: List<Bool>, waving: List<B
 
 pub fn Sight.count_waving(self) -> Int { @waving.count(is_raised => is_raised) }
 
-type Grid { rows: List<List<Char>> }
+type Grid { rows: [List<Char>] }
 
 // Returns the cells that are up to `radius` to each side of this one.
 fn Grid.around(self, row: Int, column: Int, radius: Int) -> Text {
@@ -16,29 +16,38 @@ fn Grid.around(self, row: Int, column: Int, radius: Int) -> Text {
 }
 
 // Where a figure's top row is, and the middle of its mask.
-data Spot { top: Int, column: Int, face: Int }
+pub data Spot { top: Int, column: Int, face: Int }
 
-pub fn look_at(screen: Str) -> Sight {
-  grid = Grid { rows: screen.lines().map(line => line.pad_end(256).char_list()) }
-  first_row = (grid.rows.find_where(row => row.has('▼')) else panic("there's no bunting")) + 1
-  end_row = grid.rows.find_where(row => row.has('─')) else panic("there's no line under the crowd")
-
-  var legend = Map<Text, Text>(), spots = List<Spot>()
-  for row in first_row..end_row {
-    cells = grid.rows[row]
-    edge = cells.find('│')
-    if edge is some(bar) {
-      legend[grid.around(row, bar + 3, 1)] = grid.around(row, bar + 9, 4)
-    }
-
-    for column, cell in cells[..edge else cells.size] {
+// Finds the figures to the left of any vocabulary, in reading order. Each mask has a dot in its
+// middle, and only the tall have legs two rows below that.
+pub fn find_figures(rows: [List<Char>]) -> List<Spot> {
+  var spots = List<Spot>()
+  for face, cells in rows {
+    for column, cell in cells[..cells.find('│') else cells.size] {
       if cell != '.' { continue }
-      has_legs = grid.around(row + 2, column, 1) == `/ \`
-      spots.push(Spot { top: if has_legs { row - 1 } else { row - 2 }, column, face: row })
+      has_legs =
+        rows.get(face + 2) is some(below) and below[column - 1..=column + 1] == ['/', ' ', '\\']
+      spots.push(Spot { top: if has_legs { face - 1 } else { face - 2 }, column, face })
     }
   }
 
-  spots.sort_by(spot => (spot.top, spot.column))
+  spots.sorted_by(spot => (spot.top, spot.column))
+}
+
+pub fn look_at(screen: Str) -> Sight {
+  rows = screen.lines().map(line => line.pad_end(256).char_list())
+  first_row = (rows.find_where(row => row.has('▼')) else panic("there's no bunting")) + 1
+  end_row = rows.find_where(row => row.has('─')) else panic("there's no line under the crowd")
+  grid = Grid { rows: rows[first_row..end_row] }
+
+  var legend = Map<Text, Text>()
+  for row, cells in grid.rows {
+    if cells.find('│') is some(bar) {
+      legend[grid.around(row, bar + 3, 1)] = grid.around(row, bar + 9, 4)
+    }
+  }
+
+  spots = find_figures(grid.rows)
   tops = Set.of(spots.map(spot => spot.top)).keys()
   columns = Set.of(spots.map(spot => spot.column)).keys().sorted()
   Sight {

@@ -1,10 +1,10 @@
 import random
 import ./exhaustive { fewest_words }
-import ./helpers { crowd_of, reach_of }
+import ./helpers { crowd_of, reach_of, spell_out }
 
 fn briefest_in(rows: [Str], friend: Size, max_reach: Size = 8) -> Text {
   said = briefest(crowd_of(rows), friend, 8, max_reach) else return "(none)"
-  said.map(word => Text(word.spelling())).join(" ")
+  spell_out(said)
 }
 
 test "someone who's alone needs no words" { expect briefest_in(["red"], 0) == "" }

@@ -1,7 +1,7 @@
 // Draws the crowd on its steps, and the vocabulary.
 import extra/tui { Color, Frame, Run, Style }
 import ./costume { traits }
-import ./crowd { Reveler, max_columns, max_rows }
+import ./crowd { Reveler, max_columns }
 import ./figure { Pose }
 import ./palette
 import ./round { Round }
@@ -13,7 +13,6 @@ pub const width = 80
 pub const spacing = figure.width + 1
 
 pub const crowd_width = max_columns * spacing + 1
-pub const crowd_height = max_rows * figure.height
 
 // Those who wave are lit up. The steps alternate in shade, to keep one row's feet apart from the
 // next row's hats.

@@ -1,30 +1,25 @@
 import random
+import ./crowd
 import ./dealer
 import ./helpers { squeezed }
 import ./levels { Level }
+import ./onlooker { find_figures }
+
+// The rows that the largest crowd takes, which is all that the smallest screen has for it.
+const crowd_height = crowd.max_rows * figure.height
 
 // Returns the rows of a screen, as lists of cells.
 fn cells(frame: Frame) -> List<List<Char>> {
   frame.text().lines().map(line => line.pad_end(frame.columns).char_list())
 }
 
-// Reads every figure off the screen from the top left, by finding its mask.
+// Cuts out every figure's cells, in reading order.
 fn figures_on(frame: Frame) -> List<List<List<Char>>> {
   grid = cells(frame)
-  var found = List<(Int, Int)>()
-  for row, line in grid {
-    for column, cell in line {
-      if cell != '.' { continue }
-      is_tall = grid.get(row + 2)?.get(column - 1) == '/' and grid[row + 2][column + 1] == '\\'
-      found.push((if is_tall { row - 1 } else { row - 2 }, column - 3))
-    }
-  }
-
-  found.sorted().map(
-    ((top, left)) => grid[top..top + figure.height].map(
-      line => copy line[left..left + figure.width]
-    )
-  )
+  find_figures(grid).map(spot => {
+    left = spot.column - figure.width / 2
+    grid[spot.top..spot.top + figure.height].map(line => copy line[left..left + figure.width])
+  })
 }
 
 test "the screen shows everyone whole and in place, and just those who fit with their arms raised" {

@@ -1,4 +1,6 @@
-fn heard(line: Str) -> Text { hear(line).map(word => Text(word.spelling())).join(" ") }
+import ./helpers { spell_out }
+
+fn heard(line: Str) -> Text { spell_out(hear(line)) }
 
 test "the spec's example is four words" {
   expect hear("tall red mask beside a drummer")
@@ -6,7 +8,7 @@ test "the spec's example is four words" {
 }
 
 test "the vocabulary is the README's" {
-  expect vocabulary.map(word => Text(word.spelling())).join(" ")
+  expect spell_out(vocabulary)
     == "tall short crowned horned plumed red blue green gold drummer juggler piper beside left right above below and not"
 }
 
