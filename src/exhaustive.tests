@@ -1,8 +1,8 @@
-// Tries every description, as a check on the search. It shares no code with the search, and
-// crowd.tests compares its reading of a description with who really waves.
-import ./costume
+// Tries every description, as a check on the search. It takes only the lists of words from the
+// game, and works out for itself whom they fit. crowd.tests compares that with who really waves.
+import ./costume { Trait }
 import ./crowd { Reveler }
-import ./words { Word }
+import ./words { Link, Word }
 
 // All that matters about some words when more are put in front of them. Each group has a bit for
 // each reveler. `clause` and `reach` are about the words before the first "and", `denial` is about
@@ -16,15 +16,31 @@ fn Reader.new(everyone: [Reveler]) -> Reader {
     size: everyone.size,
     wearers: Map.of(
       costume.traits,
-      worn => (Word.trait(worn), bits(everyone.map(person => person.costume.has(worn)))),
+      worn => (Word.trait(worn), bits(everyone.map(person => wears(person, worn)))),
     ),
     neighbors: Map.of(
-      words.Link.all,
+      Link.all,
       link => (
         Word.link(link),
-        everyone.map(other => bits(everyone.map(person => person.is_placed(link, other)))),
+        everyone.map(other => bits(everyone.map(person => is_next_to(person, link, other)))),
       ),
     ),
+  }
+}
+
+fn wears(person: Reveler, worn: Trait) -> Bool {
+  looks = person.costume
+  [Trait.height(looks.height), :hat(looks.hat), :mask(looks.mask), :role(looks.role)].has(worn)
+}
+
+fn is_next_to(person: Reveler, link: Link, other: Reveler) -> Bool {
+  if (person.row - other.row).abs() + (person.column - other.column).abs() != 1 { return false }
+  match link {
+    :beside => person.row == other.row
+    :left => person.column < other.column
+    :right => person.column > other.column
+    :above => person.row < other.row
+    :below => person.row > other.row
   }
 }
 
