@@ -54,28 +54,26 @@ fn heading(carnival: Game) {
 // Draws the line with no height. A text input forgets its cursor and its undo in any frame that
 // leaves it out, and this keeps them while something else is on the screen.
 pub fn show_hidden_line(played: Round) {
-  if played.outcome is not none { return }
-
-  var line = copy played.line
-  ui.column(height: :fixed(0), () => { _ = line_input(edit line, played.puzzle.level) })
+  if played.outcome is none {
+    ui.column(height: :fixed(0), () => { _ = line_input(played) })
+  }
 }
 
-// Returns true when Enter is pressed.
-fn line_input(edit line: Text, level: Level) -> Bool {
-  var is_sent = false
-  ui.row(() => {
-    ui.label("Your friend is: ", style: palette.accent)
-    is_sent = ui.text_input("description", edit line, placeholder: example(level))
-  })
-
-  is_sent
+// Returns the new line if it has been edited, and whether Enter was pressed. Returning an unedited
+// line too would copy it on every pass, and it may be very long.
+fn line_input(played: Round) -> (Text?, Bool) {
+  var line = copy played.line
+  is_sent = ui.text_input("description", edit line, placeholder: example(played.puzzle.level))
+  if line == played.line { (none, is_sent) } else { (line, is_sent) }
 }
 
 fn describing(edit state: App) {
-  var line = copy state.game.current.line
-  is_sent = line_input(edit line, state.game.current.puzzle.level)
-  state.describe(line)
-  if is_sent { state.send() }
+  ui.row(() => {
+    ui.label("Your friend is: ", style: palette.accent)
+    (edited, is_sent) = line_input(state.game.current)
+    if edited is some(line) { state.describe(line) }
+    if is_sent { state.send() }
+  })
 
   played = state.game.current
   ui.column(height: :fixed(hearing_rows), () => {
