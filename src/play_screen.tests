@@ -18,6 +18,27 @@ test "the crowd waves as the description is typed and erased" {
   expect look_at(player.press("\x7f")).count_waving() == 10
 }
 
+test "the README's first crowd plays as it's shown" {
+  var player = Player()
+  rows = player.press("tall").lines()[5..14].map(row => Text(row.cut_text("│").0[13..].trim_end()))
+  expect rows == [
+    `  WWW             WWW     (_)     _/~`,
+    `\(^.^)/   (_)   \(^.^)/ |(^.^)| \(>.<)/`,
+    `  o°o    (>.<)    [X]     o°o     o°o`,
+    `  / \    /[X]\    / \     / \     / \`,
+    "",
+    `          _/~   ♥ WWW ♥`,
+    `  (_)   \(>.<)/ |(o.o)|   _/~     _/~`,
+    ` (^.^)    [X]     o°o    (*.*)   (>.<)`,
+    ` /[X]\    / \   ♥ / \ ♥  /o°o\   /[X]\`,
+  ]
+
+  expect_shown(player.press("\x15a blue mask\r"), [
+    "Found in 1 word, for 100 points!",
+    "★ It can't be said any more briefly.",
+  ])
+}
+
 test "the arms keep moving" {
   var player = Player()
   before = player.press("blue")
