@@ -14,6 +14,9 @@ const min_height = 24
 // Any more would only move the crowd away from the line that's typed.
 const max_height = 29
 
+// The size of a terminal that's large enough for the game.
+type Room { columns: Size, rows: Size } where columns >= width and rows >= min_height
+
 // This runs again after every key or timer, so change the state only inside a handler.
 pub fn show(edit state: App) {
   ui.with_size((columns, rows) => {
@@ -23,17 +26,17 @@ pub fn show(edit state: App) {
 
     if ui.every("wave", wave_beat) { state.is_offbeat = not state.is_offbeat }
 
-    size = (columns, rows)
+    room = Room { columns, rows }
     match state.screen {
-      :playing => show_in_middle(size, () => play_screen.show(edit state))
-      :welcome => show_page(edit state, size, help_screen.show_welcome)
-      :help => show_page(edit state, size, help_screen.show)
+      :playing => show_in_middle(room, () => play_screen.show(edit state))
+      :welcome => show_page(edit state, room, help_screen.show_welcome)
+      :help => show_page(edit state, room, help_screen.show)
       :question(question, chosen) => show_page(
         edit state,
-        size,
+        room,
         (edit asked) => question_screen.show(edit asked, question, chosen),
       )
-      :scores => show_page(edit state, size, score_screen.show)
+      :scores => show_page(edit state, room, score_screen.show)
     }
   })
 }
@@ -45,8 +48,8 @@ fn show_too_small(columns: Size, rows: Size) {
 }
 
 // Shows a screen in the crowd's place.
-fn show_page(edit state: App, size: (Size, Size), page: fn(edit App)) {
-  cover_crowd(edit state, (edit covered) => show_in_middle(size, () => page(edit covered)))
+fn show_page(edit state: App, room: Room, page: fn(edit App)) {
+  cover_crowd(edit state, (edit covered) => show_in_middle(room, () => page(edit covered)))
 }
 
 // Whatever isn't the crowd is shown through this, so that the player's line stays as they left it.
@@ -58,10 +61,9 @@ fn cover_crowd(edit state: App, cover: fn(edit App)) {
   })
 }
 
-fn show_in_middle(size: (Size, Size), screen: fn()) {
-  (columns, rows) = size
-  height = min(rows, max_height)
-  margin = ((columns - width) / 2, (rows - height) / 2)
+fn show_in_middle(room: Room, screen: fn()) {
+  height = min(room.rows, max_height)
+  margin = ((room.columns - width) / 2, (room.rows - height) / 2)
   ui.column(height: :fill, padding: margin, style: palette.plain, () => {
     ui.column(width: :fixed(width), height: :fixed(height), screen)
   })
